@@ -1,0 +1,69 @@
+import ./samples { delivered, measure, stream }
+
+fn complaint(declarations: [Declaration]) -> Text {
+  _ = Job.new(1, declarations) catch e { return e.message }
+  "accepted"
+}
+
+test "steps may be declared in any order" {
+  job = Job.new(1, [
+    delivered("level", "pcm", "peak"),
+    measure("peak", "pcm"),
+    stream("pcm", "upload"),
+  ])
+  expect job.steps.map(step => step.name) == ["upload", "pcm", "peak", "level"]
+  expect job.steps[3].reads == [1] and job.steps[3].needs == [2]
+}
+
+test "a stream with no estimate is as large as its largest input, or else the upload" {
+  job = Job.new(50, [
+    stream("pcm", "upload", size: 600),
+    stream("intro", ""),
+    delivered("mix", "intro pcm"),
+  ])
+  expect job.steps.map(step => step.size) == [50, 600, 50, 600]
+}
+
+test "a circle is refused, whether it's made of measurements, streams or both" {
+  expect complaint([measure("a", "upload", "b"), measure("b", "upload", "a")])
+    == "these wait for each other in a circle: a -> b -> a"
+  expect complaint([measure("a", "upload", "a")]) == "these wait for each other in a circle: a -> a"
+  expect complaint([stream("level", "upload", "peak"), measure("peak", "level")])
+    == "these wait for each other in a circle: level -> peak -> level"
+  expect complaint([stream("a", "upload b"), stream("b", "a")])
+    == "these wait for each other in a circle: a -> b -> a"
+}
+
+test "names have to be well formed and distinct" {
+  expect complaint([measure(each("", "PATH", "1st", "a-b", "é"), "upload")])
+    .contains("isn't a name")
+  expect complaint([measure("upload", "upload")]) == "the name upload is taken"
+  expect complaint([measure("a", "upload"), delivered("a", "upload")]) == "the name a is taken"
+}
+
+test "a step reads only streams, and needs only measurements" {
+  expect complaint([measure("a", "uplod")])
+    == `a asks for the stream "uplod", and there's no such stream`
+  expect complaint([measure("a", "upload"), measure("b", "a")])
+    == `b asks for the stream "a", and there's no such stream`
+  expect complaint([measure("a", "upload", "upload")])
+    == `a asks for the measurement "upload", and there's no such measurement`
+}
+
+test "a stream that would be thrown away is refused" {
+  expect complaint([]) == "no step reads the upload"
+  expect complaint([stream("pcm", "upload")]) == "pcm is neither read nor delivered"
+}
+
+test "a step that couldn't be run as written is refused" {
+  expect complaint([Declaration { ..measure("a", "upload"), command: " " }]) == "a has no command"
+  expect complaint([Declaration { ..measure("a", "upload"), destination: "out" }])
+    == "a is a measurement, so it has no size and can't be delivered"
+  expect complaint([measure("a", "upload ".repeat(65))]) == "accepted"
+  expect complaint([measure("a", "upload ".repeat(66))]) == "a reads over 65 streams"
+}
+
+test "estimates whose sum would overflow are refused" {
+  huge = List.filled_by(200, i => Declaration { ..delivered("s{i}", "upload"), size: 1 << 56 })
+  expect complaint(huge) == "the sizes are too large to add up"
+}
