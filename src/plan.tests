@@ -1,0 +1,61 @@
+import ./samples { delivered, measure, stream }
+
+fn Plan.parked_names(self) -> List<Text> {
+  var names = List<Text>()
+  for id, step in @job.steps {
+    if @is_parked(id) { names.push(step.name) }
+  }
+
+  names
+}
+
+test "steps that need no measurement stream together, and nothing is parked" {
+  plan = Plan.new(Job.new(50, [
+    stream("pcm", "upload"),
+    delivered("mp3", "pcm"),
+    measure("peak", "pcm"),
+  ]))
+  expect plan.round_count() == 1 and plan.steps_in(0) == [0, 1, 2, 3]
+  expect plan.parking() == Parking { peak: 0, total: 0 }
+}
+
+fn leveling() -> Job {
+  Job.new(50, [
+    measure("peak", "upload"),
+    stream("pcm", "upload", size: 600),
+    stream("level", "pcm", "peak"),
+    delivered("mp3", "level"),
+  ])
+}
+
+test "a step waits a round for its measurement, along with those that read it" {
+  plan = Plan.new(leveling())
+  expect plan.rounds == [0, 0, 0, 1, 1] and plan.parked_names() == ["pcm"]
+  expect plan.parking().peak == 600
+}
+
+test "holding a step back parks its input instead" {
+  plan = Plan.new(leveling(), not_before: [0, 0, 1])
+  expect plan.parked_names() == ["upload"] and plan.parking().peak == 50
+}
+
+test "a delivered stream isn't parked a second time" {
+  plan = Plan.new(Job.new(50, [
+    delivered("pcm", "upload"),
+    measure("peak", "pcm"),
+    delivered("level", "pcm", "peak"),
+  ]))
+  expect plan.round_count() == 2 and plan.parked_names() == []
+}
+
+test "the peak only adds up the streams that are on disk together" {
+  plan = Plan.new(Job.new(1, [
+    measure("a", "upload"),
+    stream("x", "upload", "a", size: 10),
+    measure("b", "x"),
+    stream("y", "x", "b", size: 100),
+    measure("c", "y"),
+    delivered("z", "y", "c"),
+  ]))
+  expect plan.round_count() == 4 and plan.parking() == Parking { peak: 110, total: 111 }
+}
