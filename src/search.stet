@@ -1,0 +1,116 @@
+// Chooses which streams to park. Holding a step back for a later round parks what it reads in place
+// of what it writes, so this searches the ways to hold steps back, by branch and bound. It only
+// proposes rounds: `Plan.new` makes a valid plan of whatever it's given.
+import ./job { Job }
+import ./plan { Plan }
+
+// The search can take exponential time, so it stops after this many looks at a step or one of its
+// inputs, which is about a second.
+const default_effort = 50_000_000
+
+// Lower is better: the peak of parked bytes, then their total, then the sum of the steps' rounds.
+// The last keeps a step from being held back for nothing.
+type Cost = (Int, Int, Int)
+
+// `is_best` is false if the search was cut short, so that another plan may park less.
+pub data Choice { plan: Plan, is_best: Bool }
+
+// Of the plans with the fewest rounds, returns the one that costs least.
+pub fn choose_plan(take job: Job, effort: Int = default_effort) -> Choice {
+  earliest = plan.schedule(job)
+  var search = Search {
+    job,
+    latest: latest_rounds(job, earliest.max() else 0),
+    may_wait: steps_that_may_wait(job),
+    best: earliest,
+    best_cost: least_cost(job, earliest, earliest),
+    effort_left: effort,
+    effort_per_try: job.steps.sum(step => 1 + step.reads.size + step.needs.size),
+  }
+
+  search.explore(earliest, 0)
+  Choice { plan: Plan.new(search.job, not_before: search.best), is_best: not search.gave_up }
+}
+
+type Search {
+  job: Job,
+  latest: List<Size>,
+  may_wait: List<Bool>,
+  best: List<Size>,
+  best_cost: Cost,
+  effort_left: Int,
+  effort_per_try: Int,
+  gave_up: Bool = false,
+}
+
+// A round for one step, and the least that any plan with it can cost.
+data Branch { round: Size, bound: Cost }
+
+// In `rounds`, the first `settled` steps are decided, and the rest are as early as they can be.
+fn Search.explore(edit self, rounds: [Size], settled: Size) {
+  cost = least_cost(@job, rounds, rounds)
+  if cost < @best_cost {
+    @best = rounds
+    @best_cost = cost
+  }
+
+  id = @next_choice(rounds, settled) else return
+  var branches = List<Branch>()
+  for round in rounds[id]..=@latest[id] {
+    if not @spend_effort() { return }
+    held = @hold_back(rounds, id, round)
+    branches.push(Branch { round, bound: least_cost(@job, held, held[..=id] + @latest[id + 1..]) })
+  }
+
+  // The most promising go first, so that a good plan is found early and rules out the others.
+  for branch in branches.sorted_by(each => each.bound) {
+    if branch.bound >= @best_cost or not @spend_effort() { return }
+    @explore(@hold_back(rounds, id, branch.round), id + 1)
+  }
+}
+
+fn Search.next_choice(self, rounds: [Size], settled: Size) -> Size? {
+  for id in settled..rounds.size {
+    if @may_wait[id] and rounds[id] < @latest[id] { return id }
+  }
+
+  none
+}
+
+fn Search.hold_back(self, rounds: [Size], id: Size, round: Size) -> List<Size> {
+  plan.schedule(@job, not_before: rounds[..id] + [round])
+}
+
+fn Search.spend_effort(edit self) -> Bool {
+  if @effort_left < @effort_per_try { @gave_up = true } else { @effort_left -= @effort_per_try }
+  not @gave_up
+}
+
+// No plan whose rounds lie between `earliest` and `latest` costs less than this.
+fn least_cost(job: Job, earliest: [Size], latest: [Size]) -> Cost {
+  parking = plan.estimate_parking(job, latest, plan.find_last_rounds(job, earliest))
+  (parking.peak, parking.total, earliest.sum())
+}
+
+// The last round that each step can have without adding a round to the plan.
+fn latest_rounds(job: Job, final_round: Size) -> List<Size> {
+  var latest = List.filled(job.steps.size, final_round)
+  for id, step in reverse job.steps {
+    for stream in step.reads { latest[stream] = min(latest[stream], latest[id]) }
+    for measure in step.needs { latest[measure] = min(latest[measure], latest[id] - 1) }
+  }
+
+  latest
+}
+
+// Holding a step back can only help if its stream flows to a step that waits for something else.
+fn steps_that_may_wait(job: Job) -> List<Bool> {
+  var may_wait = List.filled(job.steps.size, false)
+  for id, step in reverse job.steps {
+    if may_wait[id] or step.needs.size > 0 or step.reads.size > 1 {
+      for stream in step.reads { may_wait[stream] = true }
+    }
+  }
+
+  may_wait
+}
