@@ -1,0 +1,89 @@
+// The command line. `--step` or `--measure` begins a step, and the options after it describe it.
+import cli
+import io
+import settings
+import ./job { Declaration, Job, Output, refusal }
+
+// Runs a podcast's processing on the upload in standard input, which is read only once.
+data Options {
+  steps: List<StepOption>,
+  upload_size: Text = "100M",  // an estimate of the upload's size
+  scratch: cli.File?,          // where to park streams, in place of $TMPDIR or /tmp
+  dry_run: Bool,               // print the plan, and don't read the upload or run anything
+}
+
+type StepOption =
+  | step(Text)         // begin a step whose output is the stream NAME
+  | measure(Text)      // begin a step whose output is the measurement NAME
+  | run(Text)          // the step's command, a line for /bin/sh
+  | reads(Text)        // "upload" or a step: the first is standard input, then /dev/fd/3, 4 ...
+  | needs(Text)        // a measurement to wait for, which the command gets as $NAME
+  | size(Text)         // an estimate of the stream's size, by default its largest input's
+  | deliver(cli.File)  // save the stream as FILE, once every step has succeeded
+
+Options is cli.Cli {
+  upload_size as "--upload-size SIZE", scratch as "--scratch FOLDER"
+}
+
+StepOption is cli.Cli {
+  step as "--step NAME"
+  measure as "--measure NAME"
+  run as "--run COMMAND"
+  reads as "--reads NAME"
+  needs as "--needs NAME"
+  size as "--size SIZE"
+  deliver as "--deliver FILE"
+}
+
+pub data Request { job: Job, scratch: Path, is_dry_run: Bool }
+
+pub fn read_request() -> Request {
+  options = cli.read<Options>("readonce")
+  Request {
+    job: Job.new(parse_size(options.upload_size), declarations_in(options.steps)),
+    scratch: options.scratch?.path() else io.temp_folder(),
+    is_dry_run: options.dry_run,
+  }
+}
+
+fn declarations_in(options: [StepOption]) -> List<Declaration> {
+  var declarations = List<Declaration>()
+  for option in options {
+    if option is :step(name) { declarations.push(begin(name, :stream)) }
+    if option is :measure(name) { declarations.push(begin(name, :measurement)) }
+    edit current = declarations.last() else fail refusal("begin with --step or --measure")
+    match option {
+      :step(_) | :measure(_) => {}
+      :reads(stream) => current.reads.push(stream)
+      :needs(measure) => current.needs.push_unique(measure)
+      :run(command) => {
+        if not current.command.is_empty() { fail repeated(current, "--run") }
+        current.command = command
+      }
+      :size(text) => {
+        if current.size is not none { fail repeated(current, "--size") }
+        current.size = parse_size(text)
+      }
+      :deliver(file) => {
+        if current.destination is not none { fail repeated(current, "--deliver") }
+        current.destination = file.path()
+      }
+    }
+  }
+
+  declarations
+}
+
+fn begin(name: Str, output: Output) -> Declaration { Declaration { name, output, command: "" } }
+
+fn repeated(step: Declaration, option: Str) -> job.Refusal {
+  refusal("{step.name} has more than one {option}")
+}
+
+fn parse_size(text: Str) -> Size {
+  if settings.SizeBase.binary.parse_size(text) is some(bytes) and Size.of(bytes) is some(size) {
+    return size
+  }
+
+  fail refusal("\"{text}\" isn't a size up to 64P, such as 4096, 600M or 1.5G")
+}
