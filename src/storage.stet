@@ -1,0 +1,108 @@
+// A run's files. A parked stream is a file with no name, whose space the system frees however the
+// program ends. A stream to deliver is a draft beside its destination, until it's renamed.
+import codec
+import file_changes
+import io
+import tasks
+import ./plan { Plan }
+
+// Both maps are by step.
+pub type Storage {
+  parked: Map<Size, io.File> = Map(),
+  drafts: Map<Size, Draft> = Map(),
+  pub readonly peak: Usage = Usage {},
+}
+
+type Draft { file: io.File, path: Path, destination: Path }
+
+// Bytes on disk: in parked streams alone, and in those and the files to deliver.
+pub data Usage { parked: Int = 0, total: Int = 0 }
+
+pub data Delivery { destination: Text, size: Size }
+
+pub data StorageError { message: Text }
+
+pub fn Storage.new() -> Storage { Storage {} }
+
+// Makes every file now, so that a wrong path is found while the upload is still unread.
+pub fn Storage.prepare(edit self, plan: Plan, scratch: Path) {
+  // With one suffix for all drafts, two spellings of one destination collide.
+  suffix = codec.hex(Random.bytes(6))
+  for id, step in plan.job.steps {
+    if plan.is_parked(id) {
+      @parked[id] = file_changes.create_unnamed(scratch) catch e {
+        fail StorageError { message: "can't park {step.name} in {scratch.display()}: {e.reason}" }
+      }
+    }
+
+    destination = step.destination else continue
+    path: Path = "{destination}.{suffix}.part"
+    file = io.create_new(path, replacing: destination) catch e {
+      reason = if e.reason is :exists { "another step delivers it too" } else { "{e.reason}" }
+      fail StorageError { message: "can't deliver {destination.display()}: {reason}" }
+    }
+
+    @drafts[id] = Draft { file, path, destination }
+  }
+}
+
+// Where a step's stream is kept, if it's parked or delivered.
+pub fn Storage.file(self, id: Size) -> read io.File? {
+  if @drafts.get(id) is some(draft) { return draft.file }
+  @parked.get(id)
+}
+
+// Files only grow during a round, so the peak is at the end of one.
+pub fn Storage.record_usage(edit self) {
+  var parked = 0, drafted = 0
+  for _, file in @parked { parked += file.size() }
+  for _, draft in @drafts { drafted += draft.file.size() }
+  @peak = Usage { parked: max(@peak.parked, parked), total: max(@peak.total, parked + drafted) }
+}
+
+// Deletes the parked streams that no round after `round` reads.
+pub fn Storage.release(edit self, plan: Plan, round: Size) {
+  claim every id in 0..plan.last_rounds.size {
+    @parked.has(id) == ((old @parked).has(id) and plan.last_rounds[id] > round)
+  }
+
+  // No step that has yet to run loses a stream that it reads.
+  claim every id, step in plan.job.steps {
+    if plan.rounds[id] > round {
+      every stream in step.reads { @parked.has(stream) == (old @parked).has(stream) }
+    }
+  }
+
+  @parked.retain((id, _) => plan.last_rounds[id] > round)
+}
+
+// Makes the drafts durable. This comes before any is renamed, since a full disk may only show here.
+pub fn Storage.sync_drafts(self) {
+  for _, draft in @drafts { draft.file.sync() }
+}
+
+// Renames the drafts. Once it has begun, a signal doesn't stop it partway.
+pub fn Storage.deliver(self) -> List<Delivery> {
+  var done = List<Delivery>()
+  for _, draft in @drafts {
+    delivery = Delivery { destination: draft.destination.display(), size: draft.file.size() }
+    tasks.uncanceled(forever, () => io.rename(draft.path, draft.destination)) catch e {
+      var message = "can't deliver {delivery.destination}: {e.reason}"
+      for earlier in done { message.add(", but {earlier.destination} was delivered") }
+      fail StorageError { message }
+    }
+
+    done.push(delivery)
+  }
+
+  done
+}
+
+// Removes the drafts that weren't delivered, even after a signal.
+pub fn Storage.discard(take self) {
+  for _, draft in @drafts {
+    as_cleanup(() => io.remove(draft.path, durable: false)) catch e {
+      Log.line("readonce: a draft is left behind: {e}")
+    }
+  }
+}

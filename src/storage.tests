@@ -1,0 +1,68 @@
+import system { FakeDisk }
+import ./job { Declaration, Job }
+import ./samples { delivered, measure }
+
+fn disk() -> FakeDisk {
+  var disk = FakeDisk.new()
+  disk.files["scratch/other"] = []
+  disk.files["show/a"] = copy "earlier".bytes
+  disk
+}
+
+with Fs, Disk, FileInfo, FileControl = disk()
+
+// The upload (step 0) is parked for steps 2 and 3, which run in the second round.
+fn prepared(edit storage: Storage, second: Path, scratch: Path = "scratch") -> Plan {
+  plan = Plan.new(Job.new(1, [
+    measure("peak", "upload"),
+    Declaration { ..delivered("a", "upload", "peak"), destination: "show/a" },
+    Declaration { ..delivered("b", "upload", "peak"), destination: second },
+  ]))
+  storage.prepare(plan, scratch)
+  plan
+}
+
+fn Storage.write(self, id: Size, text: Str) { (@file(id) else panic("no file")).add(text) }
+
+test "a parked stream lasts until its last round ends, and the peak counts it with the drafts" {
+  var storage = Storage.new()
+  plan = prepared(edit storage, "show/b")
+  storage.write(0, "12345")
+  storage.release(plan, 0)
+  expect storage.file(0) is not none and storage.file(1) is none
+  expect io.list_names("scratch") == ["other"]
+
+  storage.write(2, "new")
+  storage.record_usage()
+  storage.release(plan, 1)
+  storage.record_usage()
+  expect storage.file(0) is none and storage.peak == Usage { parked: 5, total: 8 }
+}
+
+test "a destination only changes when it's delivered" {
+  var storage = Storage.new()
+  _ = prepared(edit storage, "show/b")
+  storage.write(2, "new")
+  expect io.read_text("show/a") == "earlier"
+
+  is_delivered = each(true, false)
+  if is_delivered { expect storage.deliver().map(each => each.size) == [3, 0] }
+  storage.discard()
+  expect io.list_names("show").join(" ") == if is_delivered { "a b" } else { "a" }
+  expect io.read_text("show/a") == if is_delivered { "new" } else { "earlier" }
+}
+
+fn complaint(second: Path, scratch: Path = "scratch") -> Text {
+  var storage = Storage.new(), message = "accepted"
+  _ = prepared(edit storage, second, scratch) catch StorageError(e) { message = e.message }
+  storage.discard()
+  message
+}
+
+test "a path that won't work is found at the start, and leaves no draft" {
+  expect complaint("show/../show/a") == "can't deliver show/../show/a: another step delivers it too"
+  expect complaint("nowhere/b") == "can't deliver nowhere/b: no such file or folder"
+  expect complaint("show/b", "nowhere") == "can't park upload in nowhere: no such file or folder"
+  expect complaint("scratch").starts_with("can't deliver scratch: ")
+  expect io.list_names("show") == ["a"]
+}
