@@ -1,0 +1,125 @@
+// One step's command, from its start to its exit.
+import exec
+import net
+import system
+import tasks
+
+// How long a command has between SIGTERM and SIGKILL.
+pub const stop_grace = 2s
+
+// How long what a command has started may outlive it.
+const leftover_grace = 1s
+
+// Linux passes no variable longer than this, counting its name, the "=" and a final NUL.
+const max_variable_bytes = 128 << 10
+
+// `inputs` are this program's ends of the pipes that the command reads.
+pub type Process {
+  name: Text,
+  child: exec.Child,
+  output: net.ConnId,
+  pub readonly inputs: List<net.Conn>,
+}
+
+// Only `Process.measure` makes one, so it's always the output of a command that succeeded.
+pub type Measurement { pub readonly name: Text, pub readonly value: Text }
+
+pub data StepFailed { message: Text }
+
+// The task was canceled, by a signal or because another step failed.
+pub data Interrupted {}
+
+// What a stream has next. After `interrupted` nothing is lost, and it can be asked again.
+pub type Arrival = bytes(List<u8>) | end | interrupted | failed(StepFailed)
+
+fn failure(name: Str, reason: Str) -> StepFailed { StepFailed { message: "{name} {reason}" } }
+
+// The first input is the command's standard input, and the rest are descriptors 3, 4 and so on.
+pub fn Process.start(name: Str, line: Str, input_count: Size, given: [Measurement]) -> Process {
+  // The command gets copies of the read ends, and these are closed on return.
+  var read_ends = List<net.Conn>(), inputs = List<net.Conn>()
+  for _ in 0..input_count {
+    match take Exec.pipe() {
+      :ok(read_end, write_end) => {
+        read_ends.push(read_end)
+        inputs.push(write_end)
+      }
+      :failed(cause) => fail failure(name, "couldn't start: {cause}")
+    }
+  }
+
+  ids = read_ends.map(end => end.id())
+  options = exec.Start {
+    input: if ids.first() is some(first) { :conn(first) } else { :discard },
+    extra_fds: if ids.is_empty() { [] } else { ids[1..] },
+    output: :pipe,
+    error: :inherit,
+    group: :tree(leftover_grace),
+    settings: given.map(each => exec.any_env(system.any_setting(each.name), each.value)),
+  }
+
+  child = match exec.start(exec.any_program("/bin/sh", ["-c", "--", line]), options) {
+    :started(started) => started
+    :not_runnable => fail failure(name, "couldn't start: /bin/sh isn't a program")
+    :failed(cause) => fail failure(name, "couldn't start: {cause}")
+  }
+
+  output = Exec.stream(child, :output) else panic("the output is a pipe")
+  Process { name, child, output, inputs }
+}
+
+// The stream only ends once the command has succeeded, so no reader takes a part for the whole.
+pub fn Process.receive(self) -> Arrival {
+  claim if result is :end { exec.wait_for_end returned :exited(0) }
+
+  var bytes = List<u8>()
+  bytes.reserve(64 << 10)
+  match Net.read(@output, edit bytes, 64 << 10) {
+    :ok(_) => return :bytes(bytes)
+    :timed_out | :canceled => return :interrupted
+    :malformed => return :failed(failure(@name, "has output that can't be read"))
+    :closed => {}
+  }
+
+  had_leftovers = exec.wait_and_kill_leftovers(@child) else return :interrupted
+  match exec.wait_for_end(@child) {
+    :exited(0) if had_leftovers => :failed(failure(@name, "left processes running"))
+    :exited(0) => :end
+    :exited(code) => :failed(failure(@name, "exited with {code}"))
+    :killed(signal) => :failed(failure(@name, "was killed by signal {signal}"))
+    :timed_out => :interrupted
+    :gone => panic("nothing is received after a stream's end")
+  }
+}
+
+// Reads all of the command's output, as a value for an environment variable.
+pub fn Process.measure(self) -> Measurement {
+  claim if succeeds { exec.wait_for_end returned :exited(0) }
+
+  var output = List<u8>()
+  loop {
+    match @receive() {
+      :bytes(bytes) => output.extend(bytes)
+      :end => break
+      :interrupted => fail Interrupted {}
+      :failed(problem) => fail problem
+    }
+
+    if @name.size + output.size + 2 > max_variable_bytes {
+      fail failure(@name, "printed too much for an environment variable")
+    }
+  }
+
+  value = output.trim().utf8() else fail failure(@name, "printed something other than text")
+  if value.has('\0') { fail failure(@name, "printed something other than text") }
+  if value.is_empty() { fail failure(@name, "printed no measurement") }
+  Measurement { name: @name, value }
+}
+
+// Stops the commands and all that they started. Their inputs stay open until they're gone.
+pub fn stop_all(processes: Map<Size, Process>) {
+  children = processes.map((_, process) => process.child.id())
+  _ = tasks.uncanceled(forever, () => {
+    tasks.map(children, child => exec.stop(child, :term, stop_grace))
+  })
+}
