@@ -6,10 +6,14 @@ import io
 import system
 import ./arguments
 import ./job
+import ./process
 import ./report
-import ./search
+import ./runner
+import ./search { Choice }
+import ./storage { Storage, StorageError }
 
 // The exit codes, apart from 0.
+const failed: u8 = 1
 const refused: u8 = 2  // The upload hasn't been read.
 const report_lost: u8 = 3
 
@@ -22,6 +26,24 @@ fn print(text: Str) -> u8 {
   0
 }
 
+fn carry_out(choice: Choice, scratch: Path, edit storage: Storage) -> u8 {
+  storage.prepare(choice.plan, scratch) catch e { return complain(refused, e.message) }
+  (measurements, deliveries) = {
+    taken = runner.run(choice.plan, edit storage)
+    storage.sync_drafts()
+    (taken, storage.deliver())
+  } catch e {
+    return match e {
+      process.StepFailed(problem) => complain(failed, problem.message)
+      process.Interrupted(_) => complain(failed, "interrupted")
+      StorageError(problem) => complain(failed, problem.message)
+      io.Error(problem) => complain(failed, "{problem}")
+    }
+  }
+
+  print(report.describe_plan(choice) + report.describe_run(measurements, deliveries, storage.peak))
+}
+
 fn main() -> u8 {
   request = arguments.read_request() catch e {
     return match e {
@@ -30,6 +52,11 @@ fn main() -> u8 {
     }
   }
 
-  if not request.is_dry_run { return complain(refused, "only --dry-run works so far") }
-  print(report.describe_plan(search.choose_plan(request.job)))
+  choice = search.choose_plan(request.job)
+  if request.is_dry_run { return print(report.describe_plan(choice)) }
+
+  var storage = Storage.new()
+  exit_code = carry_out(choice, request.scratch, edit storage)
+  storage.discard()
+  exit_code
 }

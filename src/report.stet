@@ -1,6 +1,8 @@
 // What's printed on standard output. Rounds are numbered from 1 here.
 import printf
+import ./process { Measurement }
 import ./search { Choice }
+import ./storage { Delivery, Usage }
 
 pub fn describe_plan(choice: Choice) -> Text {
   plan = choice.plan
@@ -21,6 +23,25 @@ pub fn describe_plan(choice: Choice) -> Text {
   }
 
   text
+}
+
+pub fn describe_run(measurements: [Measurement], deliveries: [Delivery], peak: Usage) -> Text {
+  var text = ""
+  for each in measurements { text.add("measured {each.name}: {one_line(each.value)}\n") }
+  for each in deliveries {
+    text.add("delivered {one_line(each.destination)}: {exact_size(each.size)}\n")
+  }
+
+  text.add("peak parked: {exact_size(peak.parked)}\n")
+  text.add("peak disk use: {exact_size(peak.total)}\n")
+  text
+}
+
+// A command's output mustn't be able to forge a line of the report, or control the terminal.
+fn one_line(text: Str) -> Text { printf.replace_control_chars(text.replace("\n", " ")) }
+
+fn exact_size(bytes: Int) -> Text {
+  if bytes < 1024 { "{bytes} bytes" } else { "{bytes} bytes ({short_size(bytes)})" }
 }
 
 fn short_size(bytes: Int) -> Text { printf.format_size(bytes, :binary) }

@@ -1,0 +1,27 @@
+# Shared by the scripts here, which run the built program, $PROGRAM, in an empty folder.
+mkdir scratch
+export TMPDIR="$PWD/scratch"
+
+die() {
+  echo "$*"
+  exit 1
+}
+
+# Runs the program with the file `upload` piped in, and checks its exit code. What it prints goes
+# to the files `out` and `err`.
+expect_exit() {
+  expected=$1
+  shift
+  code=0
+  cat upload | timeout 60 "$PROGRAM" "$@" > out 2> err || code=$?
+  [ "$code" = "$expected" ] || die "$*: expected exit code $expected, but got $code: $(cat err)"
+}
+
+expect_text() {
+  grep -qF -- "$2" "$1" || die "expected '$2' in $1, but got: $(cat "$1")"
+}
+
+expect_tidy() {
+  left=$(find . -name '*.part' -o -path './scratch/*')
+  [ -z "$left" ] || die "left behind: $left"
+}
