@@ -3,8 +3,8 @@ import ./order
 
 pub const upload_name = "upload"
 
-// A command is given one stream as its standard input, and can be handed 64 more descriptors.
-const max_reads = 65
+// A command is given one stream as its standard input, and can be handed 63 more descriptors.
+const max_reads = 64
 
 // What a step's standard output is.
 pub table Output | noun: Str {

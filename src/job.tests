@@ -59,8 +59,8 @@ test "a step that couldn't be run as written is refused" {
   expect complaint([Declaration { ..measure("a", "upload"), command: " " }]) == "a has no command"
   expect complaint([Declaration { ..measure("a", "upload"), destination: "out" }])
     == "a is a measurement, so it has no size and can't be delivered"
-  expect complaint([measure("a", "upload ".repeat(65))]) == "accepted"
-  expect complaint([measure("a", "upload ".repeat(66))]) == "a reads over 65 streams"
+  expect complaint([measure("a", "upload ".repeat(64))]) == "accepted"
+  expect complaint([measure("a", "upload ".repeat(65))]) == "a reads over 64 streams"
 }
 
 test "estimates whose sum would overflow are refused" {

@@ -1,15 +1,18 @@
 // Runs a plan's rounds one after another, and the steps of each round together.
 import io
-import net
 import tasks
+import ./loops
 import ./plan { Plan }
 import ./process { Measurement, Process, StepFailed }
-import ./relay
+import ./relay { Outlet, relay }
 import ./storage { Storage }
 
 // Both are by step.
 type Measurements = Map<Size, Measurement>
 type Processes = Map<Size, Process>
+
+// One reading of a stream, and the pipes that it goes to.
+data Flow { stream: Size, outlets: List<Outlet> }
 
 // Fills the drafts in `storage`, and returns the measurements in the order that they were taken.
 pub fn run(plan: Plan, edit storage: Storage) -> List<Measurement> {
@@ -29,10 +32,10 @@ fn run_round(plan: Plan, round: Size, storage: Storage, edit measurements: Measu
   measures = plan.steps_in(round).filter(id => plan.job.steps[id].output is :measurement)
   (taken, _) = {
     for id in plan.steps_in(round) { start_step(plan, id, measurements, edit processes) }
-    pipes = pipes_by_stream(plan, round, processes)
+    flows = flows_in(plan, round, processes)
     tasks.all(
       () => tasks.map(measures, id => processes[id].measure()),
-      () => tasks.map(pipes.keys(), id => carry(plan, round, id, pipes[id], processes, storage)),
+      () => tasks.map(flows, flow => carry(plan, round, flow, processes, storage)),
     )
   } catch e {
     process.stop_all(processes)
@@ -49,37 +52,39 @@ fn start_step(plan: Plan, id: Size, measurements: Measurements, edit processes: 
   processes[id] = Process.start(step.name, line, step.reads.size, given)
 }
 
-// Has an entry for each stream that's made or read in the round, with the pipes to its readers.
-fn pipes_by_stream(plan: Plan, round: Size, processes: Processes) -> Map<Size, List<net.ConnId>> {
-  var pipes = Map<Size, List<net.ConnId>>()
+// A stream that's made in this round flows to all its readers at once. One from an earlier round is
+// read from disk for each of them, so that none waits for another.
+fn flows_in(plan: Plan, round: Size, processes: Processes) -> List<Flow> {
+  looped = loops.steps_in_loops(plan, round)
+  var live = Map<Size, Flow>(), replayed = List<Flow>()
   for id in plan.steps_in(round) {
     step = plan.job.steps[id]
-    if step.output is :stream { pipes[id] = [] }
+    if step.output is :stream { live[id] = Flow { stream: id, outlets: [] } }
     for at, stream in step.reads {
-      pipes.get_or_insert(stream, []).push(processes[id].inputs[at].id())
+      pipe = processes[id].inputs[at].id()
+      outlet = Outlet { pipe, is_in_loop: looped.has(id) and looped.has(stream) }
+      if edit live.get(stream) is some(flow) {
+        flow.outlets.push(outlet)
+      } else {
+        replayed.push(Flow { stream, outlets: [outlet] })
+      }
     }
   }
 
-  pipes
+  live.values() + replayed
 }
 
-fn carry(
-  plan: Plan,
-  round: Size,
-  id: Size,
-  readers: [net.ConnId],
-  processes: Processes,
-  storage: Storage,
-) {
+fn carry(plan: Plan, round: Size, flow: Flow, processes: Processes, storage: Storage) {
+  id = flow.stream
   step = plan.job.steps[id]
   {
     if plan.rounds[id] < round {
       file = storage.file(id) else panic("a stream is kept until its last round")
-      relay.relay(:file(file), none, readers)
+      relay(:file(file), none, flow.outlets)
     } else if step.source is :upload {
-      relay.relay(:upload, storage.file(id), readers)
+      relay(:upload, storage.file(id), flow.outlets)
     } else {
-      relay.relay(:command(processes[id]), storage.file(id), readers)
+      relay(:command(processes[id]), storage.file(id), flow.outlets)
     }
   } catch io.Error(e) {
     fail StepFailed { message: "can't write {step.name} to disk: {e.reason}" }

@@ -1,0 +1,29 @@
+#!/bin/sh
+# Steps that read several streams, in an order that pipes alone would jam on.
+set -eu
+. "$(dirname "$0")/helpers.sh"
+head -c 5000000 /dev/urandom > upload
+base64 upload > encoded
+
+# One branch has to end before the other is touched.
+expect_exit 0 --step same --reads upload --run cat --step text --reads upload --run base64 \
+  --step both --reads same --reads text --run 'cat /dev/fd/3 -' --deliver both
+cat encoded upload | cmp - both
+expect_text out 'peak parked: 0 bytes'
+
+# The same stream, three times over.
+expect_exit 0 --step thrice --reads upload --reads upload --reads upload \
+  --run 'cat - /dev/fd/4 /dev/fd/3' --deliver thrice
+cat upload upload upload | cmp - thrice
+
+# The readers of a parked stream don't wait for each other.
+expect_exit 0 --measure bytes --reads upload --run 'wc -c' \
+  --step twice --reads upload --reads upload --needs bytes --run 'cat - /dev/fd/3' --deliver twice
+cat upload upload | cmp - twice
+
+# The most streams that a step may read.
+echo hello > upload
+expect_exit 0 --measure lines $(yes -- '--reads upload' | head -n 64) \
+  --run 'cat - $(seq -f /dev/fd/%g 3 65) | wc -l'
+expect_text out 'measured lines: 64'
+expect_tidy
