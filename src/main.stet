@@ -3,9 +3,12 @@
 // Plans a podcast's processing, so that its steps stream together where they can.
 import cli
 import io
+import sockets
 import system
+import tasks
 import ./arguments
 import ./job
+import ./plan { Plan }
 import ./process
 import ./report
 import ./runner
@@ -17,6 +20,12 @@ const failed: u8 = 1
 const refused: u8 = 2  // The upload hasn't been read.
 const report_lost: u8 = 3
 
+// How long stopping the commands and removing the drafts may take after a signal.
+const signal_grace = 60s
+
+data Stopped { exit_code: u8, message: Text }
+type Outcome = done(report: Text) | stopped(Stopped)
+
 fn complain(exit_code: u8, message: Str) -> u8 {
   io.report(exit_code, "readonce: {system.unquoted_line(message)}")
 }
@@ -26,22 +35,44 @@ fn print(text: Str) -> u8 {
   0
 }
 
-fn carry_out(choice: Choice, scratch: Path, edit storage: Storage) -> u8 {
-  storage.prepare(choice.plan, scratch) catch e { return complain(refused, e.message) }
-  (measurements, deliveries) = {
-    taken = runner.run(choice.plan, edit storage)
+// Returns the report, or fails with an exit code and the reason.
+fn carry_out(plan: Plan, scratch: Path, edit storage: Storage) -> Text {
+  storage.prepare(plan, scratch) catch e { fail Stopped { exit_code: refused, message: e.message } }
+  {
+    measurements = runner.run(plan, edit storage)
     storage.sync_drafts()
-    (taken, storage.deliver())
+
+    // Syncing may have been slow, and this is the last chance to heed a signal.
+    if not tasks.yield_now() { fail process.Interrupted {} }
+    report.describe_run(measurements, storage.deliver(), storage.peak)
   } catch e {
-    return match e {
-      process.StepFailed(problem) => complain(failed, problem.message)
-      process.Interrupted(_) => complain(failed, "interrupted")
-      StorageError(problem) => complain(failed, problem.message)
-      io.Error(problem) => complain(failed, "{problem}")
+    message: Text = match e {
+      process.StepFailed(problem) => problem.message
+      process.Interrupted(_) => "interrupted"
+      StorageError(problem) => problem.message
+      io.Error(problem) => "{problem}"
+    }
+
+    fail Stopped { exit_code: failed, message }
+  }
+}
+
+fn run(choice: Choice, scratch: Path) -> u8 {
+  (outcome, signal) = sockets.until_signal([:int, :term, :hup], signal_grace, () => {
+    var storage = Storage.new()
+    ending = Outcome.done(carry_out(choice.plan, scratch, edit storage)) catch e { :stopped(e) }
+    storage.discard()
+    ending
+  })
+
+  // A signal that came too late to stop the delivery doesn't make the run look failed.
+  match outcome {
+    :done(text) => print(report.describe_plan(choice) + text)
+    :stopped(stopped) => {
+      if signal is some(received) { Signals.exit_with_signal(received) }
+      complain(stopped.exit_code, stopped.message)
     }
   }
-
-  print(report.describe_plan(choice) + report.describe_run(measurements, deliveries, storage.peak))
 }
 
 fn main() -> u8 {
@@ -53,10 +84,9 @@ fn main() -> u8 {
   }
 
   choice = search.choose_plan(request.job)
-  if request.is_dry_run { return print(report.describe_plan(choice)) }
-
-  var storage = Storage.new()
-  exit_code = carry_out(choice, request.scratch, edit storage)
-  storage.discard()
-  exit_code
+  if request.is_dry_run {
+    print(report.describe_plan(choice))
+  } else {
+    run(choice, request.scratch)
+  }
 }

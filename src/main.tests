@@ -1,6 +1,8 @@
 // These tests run the real main on a simulated machine.
 import exec { Script }
-import server/scenarios { CommandResult, read_file, run_command, write_file }
+import server/scenarios {
+  CommandResult, main_host, read_file, run_command, set_disk_fault, start_command, wait, write_file,
+}
 
 with scenarios
 
@@ -82,5 +84,49 @@ test "a step never starts if its measurement's command fails after printing" {
     expect run_command(leveling, input: "mp3")
       == CommandResult { exit_code: 1, stderr: "readonce: peak exited with 1\n" }
     expect started() == ["peak"] and read_file("out") == "earlier"
+  })
+}
+
+fn files() -> List<Text> { main_host().edit_disk(disk => disk.files.keys()) }
+
+test "a circle is refused while the upload has yet to arrive" {
+  with_tool(() => {
+    tool =
+      start_command("--measure a --reads upload --needs b --run a --measure b --needs a --run b")
+    expect tool.wait_for_exit(1s) == 2 and started() == []
+    expect tool.stderr() == "readonce: these wait for each other in a circle: a -> b -> a\n"
+  })
+}
+
+test "a signal stops the commands and removes the drafts" {
+  with_tool(() => {
+    register_leveling()
+    tool = start_command(leveling, piped_input: "mp3".bytes)
+    wait(10s)
+    expect files().any(name => name.ends_with(".part"))
+    tool.signal(:term)
+    expect tool.wait_for_exit(5s) == 143 and Exec.signals.has(:term)
+    expect started() == ["peak"] and not files().any(name => name.contains("out"))
+  })
+}
+
+test "a disk that fills up fails the run" {
+  with_tool(() => {
+    register_leveling()
+    tool = start_command(leveling, piped_input: "mp3".bytes)
+    wait(10s)
+    set_disk_fault(:full)
+    expect tool.wait_for_exit(5m) == 1 and read_file("out") is none
+    expect tool.stderr().starts_with("readonce: can't write level to disk: ")
+  })
+}
+
+test "whatever fails, a destination has its earlier contents or all of the new" {
+  with_tool(() => {
+    register_leveling()
+    write_file("out", "earlier")
+    result = simulate(() => run_command(leveling, input: "mp3"))
+    if result.exit_code == 0 { expect read_file("out") == "leveled!" }
+    expect read_file("out") is some("earlier" | "leveled!")
   })
 }

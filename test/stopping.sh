@@ -1,0 +1,86 @@
+#!/bin/sh
+# Runs that are refused, fail or get a signal.
+set -eu
+. "$(dirname "$0")/helpers.sh"
+head -c 1000000 /dev/urandom > upload
+
+wait_until() {
+  for _ in $(seq 300); do
+    if "$@"; then return; fi
+    sleep 0.1
+  done
+  die "timed out: $*"
+}
+
+is_gone() { ! grep -qs '^State:.[RSD]' "/proc/$1/status"; }
+
+# After a refusal or a dry run, the whole upload is still in the pipe, and nothing has run.
+expect_unread() {
+  expected=$1
+  shift
+  cat upload | {
+    code=0
+    "$PROGRAM" "$@" > out 2> err || code=$?
+    [ "$code" = "$expected" ] || die "$*: exit code $code: $(cat err)"
+    cmp - upload
+  }
+  [ ! -e ran ]
+  expect_tidy
+}
+
+expect_unread 2 --measure fine --reads upload --run 'touch ran' \
+  --measure a --needs b --run true --measure b --needs a --run true
+expect_text err 'circle: a -> b -> a'
+expect_unread 2 --step a --reads upload --run 'touch ran' --deliver a \
+  --step b --reads upload --run cat --deliver missing/b
+expect_unread 2 --scratch missing --measure a --reads upload --run 'touch ran' \
+  --measure b --reads upload --needs a --run true
+expect_unread 0 --dry-run --step a --reads upload --run 'touch ran' --deliver a
+
+# A failure in the last round delivers nothing, not even what the first round finished.
+echo earlier > first
+expect_exit 1 --step first --reads upload --run cat --deliver first \
+  --measure bytes --reads upload --run 'wc -c' \
+  --step second --reads upload --needs bytes --run 'cat; kill -9 $$' --deliver second
+expect_text err 'second was killed by signal 9'
+expect_text first earlier
+[ ! -e second ]
+
+# A measurement that's printed by a command that then fails starts nothing.
+expect_exit 1 --measure bytes --reads upload --run 'wc -c; sleep 0.3; exit 7' \
+  --measure late --needs bytes --run 'touch ran; echo yes'
+expect_text err 'bytes exited with 7'
+[ ! -e ran ]
+
+# The reader of a failed command never sees its input end, even if it ignores SIGTERM.
+expect_exit 1 --step broken --reads upload --run 'head -c 1000; exec >&-; sleep 1; exit 1' \
+  --measure publish --reads broken --run 'trap "" TERM; cat > /dev/null; touch ran'
+[ ! -e ran ]
+
+# A command that leaves a process running may have had more to write.
+expect_exit 1 --step a --reads upload --run 'sleep 100 & cat' --deliver a
+expect_text err 'a left processes running'
+expect_tidy
+
+# A signal, while the upload is stalled, ends the commands and all that they started.
+mkfifo stalled
+for signal in 15 9; do
+  rm -f pid
+  "$PROGRAM" --measure slow --reads upload --run 'sleep 100 & echo $! > pid; wait' \
+    --step a --reads upload --needs slow --run cat --deliver a < stalled &
+  tool=$!
+  exec 3> stalled
+  echo some >&3
+  wait_until test -s pid
+  kill -$signal $tool
+  code=0
+  wait $tool || code=$?
+  exec 3>&-
+  [ $code = $((128 + signal)) ] || die "exit code $code after signal $signal"
+  wait_until is_gone "$(cat pid)"
+  [ ! -e a ]
+
+  # Only SIGKILL leaves a draft, and nothing leaves a parked stream.
+  if [ $signal = 9 ]; then rm a.*.part; fi
+  expect_tidy
+done
