@@ -2,6 +2,7 @@
 //
 // Plans a podcast's processing, so that its steps stream together where they can.
 import cli
+import exec
 import io
 import sockets
 import system
@@ -14,6 +15,17 @@ import ./report
 import ./runner
 import ./search { Choice }
 import ./storage { Storage, StorageError }
+
+// The upload is only read, and a command only started, once the steps are known to have no circle.
+claim before Stdin.read(_) { job.Job.new returned _ }
+claim before process.Process.start(_, _, _, _) { job.Job.new returned _ }
+claim never uses Stdin except [Stdin.read]
+
+// Commands are only started by the function that requires their measurements.
+claim never uses exec.start except [runner.start_step]
+
+// Nothing is delivered unless every round has succeeded.
+claim before Storage.deliver(_) { runner.run returned _ }
 
 // The exit codes, apart from 0.
 const failed: u8 = 1

@@ -14,10 +14,23 @@ type Processes = Map<Size, Process>
 // One reading of a stream, and the pipes that it goes to.
 data Flow { stream: Size, outlets: List<Outlet> }
 
+// Whether every measurement of the rounds before `round` has been taken.
+spec fn has_earlier(plan: Plan, round: Int, measurements: Measurements) -> Bool {
+  every id, step in plan.job.steps {
+    if step.output is :measurement and plan.rounds[id] < round { measurements.has(id) }
+  }
+}
+
 // Fills the drafts in `storage`, and returns the measurements in the order that they were taken.
 pub fn run(plan: Plan, edit storage: Storage) -> List<Measurement> {
+  // A round's parked streams are only released once that round has succeeded.
+  claim before Storage.release(_, _, released) { run_round(round: released) returned _ }
+  claim if succeeds { run_round never failed }
+
   var measurements = Measurements()
   for round in 0..plan.round_count() {
+    invariant has_earlier(plan, round, measurements)
+
     run_round(plan, round, storage, edit measurements)
     storage.record_usage()
     storage.release(plan, round)
@@ -28,6 +41,9 @@ pub fn run(plan: Plan, edit storage: Storage) -> List<Measurement> {
 
 // Returns once every command of the round has exited. If one fails, the others are stopped.
 fn run_round(plan: Plan, round: Size, storage: Storage, edit measurements: Measurements) {
+  proved require has_earlier(plan, round, measurements)
+  claim if succeeds { has_earlier(plan, round + 1, measurements) }
+
   var processes = Processes()
   measures = plan.steps_in(round).filter(id => plan.job.steps[id].output is :measurement)
   (taken, _) = {
@@ -46,6 +62,10 @@ fn run_round(plan: Plan, round: Size, storage: Storage, edit measurements: Measu
 }
 
 fn start_step(plan: Plan, id: Size, measurements: Measurements, edit processes: Processes) {
+  // No step starts without each measurement that it needs.
+  proved require id < plan.job.steps.size
+  proved require every measure in plan.job.steps[id].needs { measurements.has(measure) }
+
   step = plan.job.steps[id]
   :command(line) = step.source else return
   given = step.needs.map(measure => measurements[measure])
