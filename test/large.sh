@@ -1,0 +1,46 @@
+#!/bin/sh
+# What the program holds on disk and in memory, as the system sees it.
+set -eu
+. "$(dirname "$0")/helpers.sh"
+mkfifo feed
+
+# Starts the program in the background on so many zeros, with its process ID in the file `pid`.
+start() {
+  size=$1
+  shift
+  head -c "$size" /dev/zero > feed &
+  sh -c 'echo $$ > pid; exec "$@"' sh "$PROGRAM" "$@" < feed > out &
+}
+
+# Each step lists the sizes of the parked files once it has read its input. The upload has to last
+# through round 3, and be gone in round 4.
+parked='cat > /dev/null; echo sizes $(find /proc/$(cat pid)/fd -lname "$TMPDIR/*" -exec stat -Lc %s {} +)'
+start 1000 --measure a --reads upload --run "$parked" \
+  --measure b --needs a --run "$parked" \
+  --measure c --needs b --reads upload --run "$parked" \
+  --measure d --needs c --run "$parked"
+wait $!
+expect_text out 'measured b: sizes 1000'
+expect_text out 'measured c: sizes 1000'
+grep -qx 'measured d: sizes' out || die "the upload outlived its readers: $(cat out)"
+
+# An hour of CD audio goes past a slow reader, through branches that meet again in step, and onto
+# the disk, in little memory.
+start 635040000 --measure slow --reads upload --run 'sleep 2; wc -c' \
+  --step left --reads upload --run cat --step right --reads upload --run cat \
+  --measure same --reads left --reads right --run 'cmp - /dev/fd/3 && echo yes' \
+  --measure again --reads upload --needs slow --needs same --run 'wc -c' \
+  --measure memory --needs again --run 'awk "/VmHWM/ { print \$2 }" /proc/$(cat pid)/status'
+wait $!
+expect_text out 'measured again: 635040000'
+expect_text out 'peak disk use: 635040000 bytes'
+kilobytes=$(sed -n 's/measured memory: //p' out)
+[ "$kilobytes" -lt 100000 ] || die "it took $kilobytes kB of memory"
+
+# A plan of 3,000 steps, with far too many choices to try them all.
+timeout 60 "$PROGRAM" --dry-run --measure m --reads upload --run x $(for i in $(seq 1000); do
+  echo "--step a$i --reads upload --size 1K --run x --step b$i --reads a$i --size 2K --run x"
+  echo "--step c$i --reads b$i --needs m --run x --deliver c$i"
+done) > out
+expect_text out 'estimated peak parked: 1000.0 KiB'
+expect_tidy

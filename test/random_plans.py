@@ -1,0 +1,88 @@
+#!/usr/bin/env python3
+"""Runs random plans with real commands, and compares them with working the steps out one by one."""
+import os
+import random
+import re
+import subprocess
+import sys
+import tempfile
+
+# A shell filter, and what it does to bytes.
+FILTERS = [
+    ("cat", lambda data: data),
+    ("tr a-y b-z", lambda data: data.translate(bytes(b + (97 <= b <= 121) for b in range(256)))),
+    ("{ echo start; cat; }", lambda data: b"start\n" + data),
+    ("head -c 70000", lambda data: data[:70000]),  # stops reading early
+    ("tail -c 150000", lambda data: data[-150000:]),  # writes nothing until its input ends
+]
+
+
+def random_plan(rng, upload):
+    """Returns each step's arguments, and the streams, measurements and readers by name."""
+    steps, streams, figures, readers = {}, {"upload": upload}, {}, {}
+    for number in range(rng.randint(2, 9)):
+        name = f"s{number}"
+        reads = rng.choices(list(streams), k=rng.choice([0, 1, 1, 1, 2, 3])) if number else ["upload"]
+        needs = [figure for figure in figures if rng.random() < 0.4]
+        inputs = [("-" if at == 0 else f"/dev/fd/{at + 2}", each) for at, each in enumerate(reads)]
+        rng.shuffle(inputs)
+        line, change = rng.choice(FILTERS)
+        variables = " ".join(f"${figure}" for figure in needs)
+        command = f"echo {name} >> ran; {{ echo {variables}; cat {' '.join(p for p, _ in inputs)}; }} | {line}"
+        heading = " ".join(figures[figure] for figure in needs).encode() + b"\n"
+        output = change(heading + b"".join(streams[each] for _, each in inputs))
+        if rng.random() < 0.35:
+            figures[name] = str(len(output))
+            steps[name] = ["--measure", name, "--run", command + " | wc -c"]
+        else:
+            streams[name] = output
+            steps[name] = ["--step", name, "--run", command, "--size", str(rng.randint(0, 9))]
+        for stream in reads:
+            steps[name] += ["--reads", stream]
+            readers.setdefault(stream, []).append(name)
+        for figure in needs:
+            steps[name] += ["--needs", figure]
+    return steps, streams, figures, readers
+
+
+def check(seed, folder):
+    rng = random.Random(seed)
+    upload = rng.randbytes(rng.choice([0, 100, 65536, 400_000]))
+    steps, streams, figures, readers = random_plan(rng, upload)
+    delivered = [n for n in steps if n in streams and (n not in readers or rng.random() < 0.15)]
+    for name in delivered:
+        steps[name] += ["--deliver", name]
+    arguments = sum(rng.sample(list(steps.values()), len(steps)), [])
+    report = subprocess.run(
+        [os.environ["PROGRAM"], "--upload-size", "5", "--scratch", ".", *arguments],
+        input=upload, stdout=subprocess.PIPE, cwd=folder, timeout=60, check=True,
+    ).stdout.decode()
+
+    assert sorted(os.listdir(folder)) == sorted(delivered + ["ran"])
+    assert sorted(open(f"{folder}/ran").read().split()) == sorted(steps), "each step runs once"
+    assert dict(re.findall(r"measured (\w+): (.*)", report)) == figures
+    for name in delivered:
+        assert open(f"{folder}/{name}", "rb").read() == streams[name], name
+
+    rounds = [line.split() for line in re.findall(r"^round \d+: (.*)", report, re.M)]
+    round_of = {name: at for at, names in enumerate(rounds) for name in names}
+    parked, total = [], []
+    for now in range(len(rounds)):
+        made = [name for name in streams if round_of[name] <= now]
+        parked.append(sum(
+            len(streams[name]) for name in made
+            if name not in delivered
+            and any(round_of[name] < round_of[reader] >= now for reader in readers[name])
+        ))
+        total.append(parked[-1] + sum(len(streams[name]) for name in made if name in delivered))
+    assert f"peak parked: {max(parked)} bytes" in report, report
+    assert f"peak disk use: {max(total)} bytes" in report, report
+
+
+for seed in range(int(sys.argv[1]) if len(sys.argv) > 1 else 60):
+    with tempfile.TemporaryDirectory(dir=".") as folder:
+        try:
+            check(seed, folder)
+        except Exception:
+            print(f"seed {seed} failed")
+            raise
