@@ -6,7 +6,7 @@ import ./plan { Plan }
 
 // The search can take exponential time, so it stops after this many looks at a step or one of its
 // inputs, which is about a second.
-const default_effort = 50_000_000
+const default_effort = 300_000_000
 
 // Lower is better: the peak of parked bytes, then their total, then the sum of the steps' rounds.
 // The last keeps a step from being held back for nothing.
