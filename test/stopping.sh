@@ -62,6 +62,13 @@ expect_exit 1 --step a --reads upload --run 'sleep 100 & cat' --deliver a
 expect_text err 'a left processes running'
 expect_tidy
 
+# If a destination is spoiled during the run, the message says what was delivered before it.
+expect_exit 1 --step good --reads upload --run cat --deliver good \
+  --step spoiled --reads upload --run 'mkdir spoiled; cat' --deliver spoiled
+expect_text err "can't deliver spoiled: it's a folder, but good was delivered"
+cmp upload good
+expect_tidy
+
 # A signal, while the upload is stalled, ends the commands and all that they started.
 mkfifo stalled
 for signal in 15 9; do
