@@ -3,6 +3,7 @@
 ## Open questions
 - **May a command run twice, to save disk?** The spec doesn't say, and a command may have side effects, so each runs once. A host who would rather decode twice than park the decoded audio declares two decoding steps.
 - **How would a broken upload be told from a whole one?** A pipe looks finished even if its writer died, and the host only gives an estimate of the size. So the upload is taken as it comes. A host who knows its size or checksum can add a measuring step that fails on a mismatch.
+- **Where should a stream wait when its branches meet again?** A step may read all of one branch before it touches another, which would jam the pipes. The spec keeps the disk for steps that await a measurement, so after a quarter of a second at a standstill, the waiting branch is held in memory. That can be the whole stream. Branches that are read in step, as a mixer reads them, take little.
 
 ## Rules that must always hold
 1. No step starts before the measurements that it needs have come from commands that succeeded.
@@ -12,3 +13,21 @@
 5. A stream is parked only because some step waits for a measurement.
 6. If a step fails, nothing is delivered and no earlier file is replaced.
 7. The peak disk use that's reported is what the run's files really held.
+
+## Other rules
+- Fewer rounds come first, then the smallest estimated peak of parked bytes, then the smallest total, and then earlier rounds.
+- The search for a plan stops after a fixed amount of work, about a second's. It then uses the best that it found, and says so.
+- Estimates only guide the plan, and a stream may outgrow its own. K, M and G are powers of 1,024.
+- The upload stays in its pipe until the round that the plan shows it in, which may not be the first.
+- A job is refused if no step reads the upload, or a stream is neither read nor delivered.
+- A step may read up to 64 streams, which is as many as a command can be handed.
+- A command may stop reading early. Its source is still read to the end, so every stream has to end.
+- A command's input only ends once the command that wrote it has succeeded, unless this program is killed outright.
+- A command fails if something that it started is still running a second after it exits.
+- A measurement is the command's output without the space around it. The step fails if that's empty, isn't text, or won't fit in an environment variable (128 KiB).
+- A failed step, SIGINT, SIGTERM or SIGHUP stops the running commands with SIGTERM, and SIGKILL two seconds later.
+- A parked stream is a file with no name, so it doesn't show in the scratch folder and is never left behind. Its space is freed when the round of its last reader ends.
+- A delivered stream is never parked as well: later rounds read its draft, `FILE.<random>.part`. Only a kill or a crash leaves a draft behind.
+- A scratch folder or a destination that can't be written, or two steps with one destination, is refused before the upload is read. A dry run doesn't check these.
+- Delivery renames the drafts one by one, replacing any file or symbolic link of that name. If a rename fails, the message names the files that were delivered before it.
+- Disk use is the sum of the files' lengths. It leaves out files that the commands make themselves.
