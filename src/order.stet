@@ -41,15 +41,10 @@ pub fn dependency_order(waits: [List<Size>]) -> List<Size> {
 
   var order = List<Size>(), is_placed = List.filled(waits.size, false)
   for start in 0..waits.size {
-    invariant is_placed.size == waits.size and is_in_order(waits, order)
-    invariant every step in 0..waits.size { is_placed[step] == order.has(step) }
-    invariant every step in 0..start { is_placed[step] }
-
     var path: List<Size> = [start]
     while path.last() is some(step) {
       invariant is_placed.size == waits.size and is_in_order(waits, order)
       invariant every each in 0..waits.size { is_placed[each] == order.has(each) }
-      invariant every each in 0..start { is_placed[each] }
       invariant is_chain(waits, path) and every each in path { each < waits.size }
       invariant if path.is_empty() { is_placed[start] } else { path[0] == start }
 

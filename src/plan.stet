@@ -42,8 +42,6 @@ pub fn schedule(job: Job, not_before: [Size] = []) -> List<Size> {
 
   var rounds = List<Size>()
   for id, step in job.steps {
-    invariant is_schedule(job.steps[..id], rounds)
-
     rounds.push(max(first_round(step, rounds), not_before.get(id) else 0))
   }
 

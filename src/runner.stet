@@ -29,6 +29,7 @@ pub fn run(plan: Plan, edit storage: Storage) -> List<Measurement> {
 
   var measurements = Measurements()
   for round in 0..plan.round_count() {
+    // The plan puts a step after its measurements' rounds, so this is all that it needs to start.
     invariant has_earlier(plan, round, measurements)
 
     run_round(plan, round, storage, edit measurements)
