@@ -26,8 +26,9 @@
 - A command fails if something that it started is still running a second after it exits.
 - A measurement is the command's output without the space around it. The step fails if that's empty, isn't text, or won't fit in an environment variable (128 KiB).
 - A failed step, SIGINT, SIGTERM or SIGHUP stops the running commands with SIGTERM, and SIGKILL two seconds later.
+- A signal doesn't stop a delivery that has begun. One that comes afterward, while the report is being printed, ends the program with every file delivered.
 - A parked stream is a file with no name, so it doesn't show in the scratch folder and is never left behind. Its space is freed when the round of its last reader ends.
 - A delivered stream is never parked as well: later rounds read its draft, `FILE.<random>.part`. Only a kill or a crash leaves a draft behind.
 - A scratch folder or a destination that can't be written, or two steps with one destination, is refused before the upload is read. A dry run doesn't check these.
-- Delivery renames the drafts one by one, replacing any file or symbolic link of that name. If a rename fails, the message names the files that were delivered before it.
+- Delivery renames the drafts one by one, replacing any file or symbolic link of that name. It then syncs their folders. If a rename or a sync fails, the message names every file that was replaced, though a power cut may still undo those.
 - Disk use is the sum of the files' lengths. It leaves out files that the commands make themselves.

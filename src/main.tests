@@ -1,7 +1,8 @@
 // These tests run the real main on a simulated machine.
 import exec { Script }
 import server/scenarios {
-  CommandResult, main_host, read_file, run_command, set_disk_fault, start_command, wait, write_file,
+  CommandResult, main_host, power_loss, read_file, run_command, set_disk_fault, start_command, wait,
+  write_file,
 }
 
 with scenarios
@@ -121,12 +122,90 @@ test "a disk that fills up fails the run" {
   })
 }
 
-test "whatever fails, a destination has its earlier contents or all of the new" {
+// `early` is finished in the first round. `out` and `extra/fresh` are finished in the second, and
+// only the last of the three has no earlier file.
+const three_files = "--step tagged --reads upload --run tag --deliver early {leveling}"
+  + " --step small --reads level --run shrink --deliver extra/fresh"
+
+data Destination { path: Text, before: Text?, after: Text }
+
+const destinations: List<Destination> = [
+  Destination { path: "early", before: "earlier", after: "tagged" },
+  Destination { path: "out", before: "earlier", after: "leveled!" },
+  Destination { path: "extra/fresh", before: none, after: "small" },
+]
+
+// The command `failing` prints all of its output first, and only fails after the others have ended.
+fn set_up_three_files(failing: Str = "") {
+  outputs = [
+    ("tag", "tagged"),
+    ("peak", "-3"),
+    ("decode", "decoded"),
+    ("level", "leveled!"),
+    ("shrink", "small"),
+  ]
+  for (line, output) in outputs {
+    var script = Script { steps: [:read_to_end, :stdout(output)] }
+    if line == failing {
+      script = Script { steps: script.steps + [:sleep(1m)], code: 1 }
+    }
+
+    register(line, script)
+  }
+
+  write_file("extra/other", "")
+  for each in destinations {
+    if each.before is some(text) { write_file(each.path, text) }
+  }
+}
+
+fn contents() -> List<Text?> { destinations.map(file => read_file(file.path)) }
+
+// The faults include SIGTERM, which gives 143, and a kill or a power cut, which give 137.
+test "whatever fails, the exit code and the message say which destinations were replaced" {
+  with_tool(() => {
+    set_up_three_files()
+    (result, at_exit) = simulate(() => (run_command(three_files, input: "mp3"), contents()))
+    power_loss()
+
+    // A signal that comes while the report is being printed ends the program without a message.
+    is_late_signal = result.exit_code == 143 and result.stderr == "" and at_exit[0] == "tagged"
+    for at, file in destinations {
+      found = at_exit[at]
+      is_replaced = is_late_signal or result.stderr.contains("{file.path} was delivered")
+      match result.exit_code {
+        0 | 3 => expect found == file.after and read_file(file.path) == file.after
+        1 | 143 => expect found == if is_replaced { some(file.after) } else { file.before }
+        2 => expect found == file.before and started() == []
+        else => expect result.exit_code == 137 and (found == file.before or found == file.after)
+      }
+
+      // A power cut may undo a delivery that was cut short, but never leaves a part of a file.
+      expect read_file(file.path) == found or read_file(file.path) == file.before
+    }
+  })
+}
+
+test "if any step fails, nothing is delivered, whatever else fails too" {
+  with_tool(() => {
+    set_up_three_files(failing: each("tag", "peak", "decode", "level", "shrink"))
+    result = simulate(() => run_command(three_files, input: "mp3"))
+    expect result.exit_code is 1 | 2 | 137 | 143 and result.stdout == ""
+    expect contents() == destinations.map(file => file.before)
+  })
+}
+
+test "a sync that fails after the renames doesn't hide that they happened" {
   with_tool(() => {
     register_leveling()
     write_file("out", "earlier")
-    result = simulate(() => run_command(leveling, input: "mp3"))
-    if result.exit_code == 0 { expect read_file("out") == "leveled!" }
-    expect read_file("out") is some("earlier" | "leveled!")
+    main_host().edit_disk(disk => disk.syncs_before_failure = 1)  // The draft's own sync works.
+    expect run_command(leveling, input: "mp3") == CommandResult {
+      exit_code: 1,
+      stderr: "readonce: can't sync the folder of out: the system reported an error,"
+        + " but out was delivered\n",
+    }
+
+    expect read_file("out") == "leveled!"
   })
 }

@@ -83,19 +83,33 @@ pub fn Storage.sync_drafts(self) {
 
 // Renames the drafts. Once it has begun, a signal doesn't stop it partway.
 pub fn Storage.deliver(self) -> List<Delivery> {
-  var done = List<Delivery>()
+  deliveries = @drafts.map((_, draft) => {
+    Delivery { destination: draft.destination.display(), size: draft.file.size() }
+  })
+
+  tasks.uncanceled(forever, () => @rename_drafts())
+  deliveries
+}
+
+// A failure names each file that was replaced. A durable rename can fail either before or after it
+// has replaced one, so the folders are synced separately.
+fn Storage.rename_drafts(self) {
+  var replaced = ""
   for _, draft in @drafts {
-    delivery = Delivery { destination: draft.destination.display(), size: draft.file.size() }
-    tasks.uncanceled(forever, () => io.rename(draft.path, draft.destination)) catch e {
-      var message = "can't deliver {delivery.destination}: {e.reason}"
-      for earlier in done { message.add(", but {earlier.destination} was delivered") }
-      fail StorageError { message }
+    name = draft.destination.display()
+    io.rename(draft.path, draft.destination, durable: false) catch e {
+      fail StorageError { message: "can't deliver {name}: {e.reason}{replaced}" }
     }
 
-    done.push(delivery)
+    replaced.add(", but {name} was delivered")
   }
 
-  done
+  for _, draft in @drafts {
+    name = draft.destination.display()
+    io.sync_parent(draft.destination) catch e {
+      fail StorageError { message: "can't sync the folder of {name}: {e.reason}{replaced}" }
+    }
+  }
 }
 
 // Removes the drafts that weren't delivered, even after a signal.
