@@ -1,4 +1,6 @@
 // The host's description of the work, checked and with its names resolved.
+part job_rules
+
 import ./order
 
 pub const upload_name = "upload"
@@ -39,6 +41,7 @@ pub data Step {
 
 pub type Job { pub readonly steps: List<Step> }
   claim is_well_formed(@steps)
+  claim @steps.all_distinct(step => step.name)
 
 // A step only waits for earlier ones, so there's no circle, and what it needs are measurements.
 pub spec fn is_well_formed(steps: [Step]) -> Bool {
@@ -54,16 +57,50 @@ pub data Refusal { message: Text }
 pub fn refusal(message: Str) -> Refusal { Refusal { message } }
 
 pub fn Job.new(upload_size: Size, declarations: [Declaration]) -> Job {
+  // The steps are the upload and just those that were declared, each as it was declared.
+  claim if succeeds { result.steps.first() is some(first) and is_upload(first) }
+  claim if succeeds {
+    every declaration in declarations { has_step_for(result.steps, declaration) }
+  }
+
+  claim if succeeds { result.steps.size == declarations.size + 1 }
+
+  // A circle or a mistake is always refused, and nothing else is, short of an absurd estimate.
+  claim if has_circle(declarations) or has_mistake(declarations) { fails }
+  claim if fails {
+    has_circle(declarations) or has_mistake(declarations) or is_too_large(upload_size, declarations)
+  }
+
+  claim never panics
+
   for declaration in declarations { check_alone(declaration) }
   check_references(declarations)
+  check_streams_used(declarations)
 
   var steps: List<Step> = [upload_step(upload_size)]
   var streams = Map<Text, Size>(), measures = Map<Text, Size>()
   streams[upload_name] = 0
-  for position in sorted_positions(declarations) {
+  positions = sorted_positions(declarations)
+  for done, position in positions {
+    invariant steps.size == done + 1 and is_upload(steps[0])
+    invariant every at in 0..done {
+      is_as_declared(steps, steps[at + 1], declarations[positions[at]])
+    }
+
     invariant is_well_formed(steps)
-    invariant every _, id in streams { id < steps.size }
-    invariant every _, id in measures { id < steps.size and steps[id].output is :measurement }
+    invariant streams.has(upload_name)
+    invariant every earlier in positions[..done] {
+      if declarations[earlier].output is :stream {
+        streams.has(declarations[earlier].name)
+      } else {
+        measures.has(declarations[earlier].name)
+      }
+    }
+
+    invariant is_too_large(upload_size, declarations)
+      or every step in steps { not could_overflow(step.size, declarations.size + 1) }
+    invariant every name, id in streams { is_step(steps, id, name, :stream) }
+    invariant every name, id in measures { is_step(steps, id, name, :measurement) }
 
     declaration = declarations[position]
     reads = resolve(declaration.reads, streams)
@@ -108,6 +145,8 @@ fn is_name(name: Str) -> Bool {
 }
 
 fn check_alone(declaration: Declaration) {
+  claim succeeds == is_runnable(declaration)
+
   name = declaration.name
   if not is_name(name) {
     fail refusal("\"{name}\" isn't a name: start with a to z, and go on with those, digits and _")
@@ -122,7 +161,16 @@ fn check_alone(declaration: Declaration) {
   }
 }
 
-fn check_references(declarations: [Declaration]) {
+fn outputs_by_name(declarations: [Declaration]) -> Map<Text, Output> {
+  claim succeeds == has_distinct_names(declarations)
+  claim if succeeds {
+    every name: Text {
+      every output: Output {
+        (result.get(name) == output) == declares(declarations, name, output)
+      }
+    }
+  }
+
   var outputs = Map<Text, Output>()
   outputs[upload_name] = :stream
   for declaration in declarations {
@@ -130,14 +178,26 @@ fn check_references(declarations: [Declaration]) {
     outputs[declaration.name] = declaration.output
   }
 
-  var streams_read = Set<Text>()
+  outputs
+}
+
+fn check_references(declarations: [Declaration]) {
+  claim succeeds == (has_distinct_names(declarations) and has_known_names(declarations))
+
+  outputs = outputs_by_name(declarations)
   for declaration in declarations {
     for name in declaration.reads { check_reference(declaration, name, :stream, outputs) }
     for name in declaration.needs { check_reference(declaration, name, :measurement, outputs) }
-    streams_read.extend(declaration.reads)
   }
+}
 
-  // The upload can't be had again, so don't spend it on a stream that would be thrown away.
+// The upload can't be had again, so don't spend it on a stream that would be thrown away.
+fn check_streams_used(declarations: [Declaration]) {
+  claim succeeds == uses_every_stream(declarations)
+
+  var streams_read = Set<Text>()
+  for declaration in declarations { streams_read.extend(declaration.reads) }
+
   if not streams_read.has(upload_name) { fail refusal("no step reads the upload") }
   for declaration in declarations {
     is_used = streams_read.has(declaration.name) or declaration.destination is not none
@@ -157,31 +217,63 @@ fn check_reference(user: Declaration, name: Str, wanted: Output, outputs: Map<Te
 
 // The planner adds estimates up as Ints.
 fn check_total_size(steps: [Step]) {
+  claim if fails {
+    any step in steps { could_overflow(step.size, steps.size) }
+  }
+
   var total = 0
-  for step in steps {
+  for at, step in steps {
+    invariant (total >= 0 and total * steps.size <= at * Int.max_value())
+      or any each in steps { could_overflow(each.size, steps.size) }
+
+    prove could_overflow(step.size, steps.size) or step.size * steps.size <= Int.max_value()
     total = total.checked_add(step.size) else fail refusal("the sizes are too large to add up")
   }
 }
 
 fn sorted_positions(declarations: [Declaration]) -> List<Size> {
-  var positions = Map<Text, Size>()
-  for position, declaration in declarations { positions[declaration.name] = position }
+  proved require has_distinct_names(declarations) and has_known_names(declarations)
+  claim if succeeds { is_in_order(declarations, result) }
+  claim fails == has_circle(declarations)
 
-  // The upload waits for nothing, so it's left out.
-  waits = declarations.map(each => {
-    resolve((each.reads + each.needs).filter(name => name != upload_name), positions)
-  })
-
-  order.dependency_order(waits) catch order.Circle(circle) {
+  order.dependency_order(find_waits(declarations)) catch order.Circle(circle) {
+    prove is_circle(declarations, circle.members)
     names = (circle.members + [circle.members[0]]).map(member => declarations[member].name)
     fail refusal("these wait for each other in a circle: {names.join(" -> ")}")
   }
 }
 
-fn resolve(names: [Text], ids: Map<Text, Size>) -> List<Size> {
-  claim every id in result {
-    any _, known in ids { known == id }
+// For each declaration, the positions of those that it waits for.
+fn find_waits(declarations: [Declaration]) -> List<List<Size>> {
+  proved require has_distinct_names(declarations) and has_known_names(declarations)
+  claim result.size == declarations.size
+  claim every others in result {
+    every other in others { other < result.size }
   }
+
+  claim every waiter: Size {
+    every awaited: Size {
+      order.waits_for(result, waiter, awaited) == waits_for(declarations, waiter, awaited)
+    }
+  }
+
+  var positions = Map<Text, Size>()
+  for position, declaration in declarations {
+    invariant every name, at in positions { at < position and declarations[at].name == name }
+    invariant every at in 0..position { positions.get(declarations[at].name) == at }
+
+    positions[declaration.name] = position
+  }
+
+  // The upload waits for nothing, so it's left out.
+  declarations.map(each => {
+    resolve((each.reads + each.needs).filter(name => name != upload_name), positions)
+  })
+}
+
+fn resolve(names: [Text], ids: Map<Text, Size>) -> List<Size> {
+  proved require every name in names { ids.has(name) }
+  claim result.size == names.size and every at, id in result { ids.get(names[at]) == id }
 
   names.map(name => ids.get(name) else panic("names are checked and sorted before they're used"))
 }

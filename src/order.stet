@@ -4,21 +4,21 @@
 // Each member waits for the next one, and the last waits for the first.
 pub data Circle { members: List<Size> }
 
-spec fn waits_for(waits: [List<Size>], step: Int, other: Int) -> Bool {
+pub spec fn waits_for(waits: [List<Size>], step: Int, other: Int) -> Bool {
   0 <= step < waits.size and any each in waits[step] { each == other }
 }
 
 // Whether each step of `path` waits for the next.
-spec fn is_chain(waits: [List<Size>], path: [Size]) -> Bool {
+pub spec fn is_chain(waits: [List<Size>], path: [Size]) -> Bool {
   every i in 1..path.size { waits_for(waits, path[i - 1], path[i]) }
 }
 
-spec fn is_circle(waits: [List<Size>], path: [Size]) -> Bool {
+pub spec fn is_circle(waits: [List<Size>], path: [Size]) -> Bool {
   path.size > 0 and is_chain(waits, path) and waits_for(waits, path[path.size - 1], path[0])
 }
 
 // Whether no step is repeated, and each comes after all those that it waits for.
-spec fn is_in_order(waits: [List<Size>], order: [Size]) -> Bool {
+pub spec fn is_in_order(waits: [List<Size>], order: [Size]) -> Bool {
   every at, step in order {
     step < waits.size
       and not order[..at].has(step)
@@ -37,7 +37,15 @@ pub fn dependency_order(waits: [List<Size>]) -> List<Size> {
     every step in 0..waits.size { result.has(step) }
   }
 
+  claim if succeeds {
+    result.size == waits.size and result.all_distinct(step => step)
+  }
+
+  // It fails exactly when there's a circle.
   claim if fails Circle(circle) { is_circle(waits, circle.members) }
+  claim if succeeds {
+    every path: List<Size> { not is_circle(waits, path) }
+  }
 
   var order = List<Size>(), is_placed = List.filled(waits.size, false)
   for start in 0..waits.size {
@@ -59,5 +67,33 @@ pub fn dependency_order(waits: [List<Size>]) -> List<Size> {
     }
   }
 
+  proof pigeonhole_in_range(order, step => step, 0, waits.size)
+  proof pigeonhole(range_list(0, waits.size), step => step, order.map(step => Int(step)))
+  prove every path: List<Size> { not is_circle(waits, path) } by {
+    order_rules_out_circle(waits, order, path)
+  }
+
   order
 }
+
+// Each step of a chain comes earlier in the order than the one before, so it can't come back round.
+proof fn order_rules_out_circle(waits: [List<Size>], order: [Size], path: [Size]) {
+  require is_in_order(waits, order)
+  require every step: Size {
+    if step < waits.size { order.has(step) }
+  }
+
+  claim not is_circle(waits, path)
+
+  prove every step: Size {
+    every other: Size {
+      if waits_for(waits, step, other) { place(order, other) < place(order, step) }
+    }
+  }
+
+  if is_circle(waits, path) {
+    prove every i in 0..path.size { place(order, path[i]) <= place(order, path[0]) }
+  }
+}
+
+spec fn place(order: [Size], step: Size) -> Int { order.find(step) else order.size }
