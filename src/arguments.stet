@@ -38,6 +38,15 @@ StepOption is cli.Cli {
 pub data Request { job: Job, scratch: Path, is_dry_run: Bool }
 
 pub fn read_request() -> Request {
+  // The job is made of all the steps on the command line.
+  claim before declarations_in(given) {
+    any cli.read<Options>(_, _, _, _, _) returned parsed { identical(given, parsed.steps) }
+  }
+
+  claim before Job.new(_, given) {
+    any declarations_in(_) returned made { identical(given, made) }
+  }
+
   options = cli.read<Options>("readonce")
   Request {
     job: Job.new(parse_size(options.upload_size), declarations_in(options.steps)),
@@ -46,9 +55,51 @@ pub fn read_request() -> Request {
   }
 }
 
+spec fn steps_begun(options: [StepOption]) -> Int {
+  options.count(option => option is :step(_) | :measure(_))
+}
+
+// What the `--reads` options of one step name, in order. Steps are numbered from 0.
+spec fn reads_of(options: [StepOption], number: Int) -> [Text] {
+  claim if number >= steps_begun(options) { result.is_empty() }
+
+  last = options.last() else return []
+  earlier = reads_of(options[..options.size - 1], number)
+  if last is :reads(name) and steps_begun(options) == number + 1 {
+    earlier + [name]
+  } else {
+    earlier
+  }
+}
+
+spec fn has_option(declaration: Declaration, option: StepOption) -> Bool {
+  match option {
+    :step(name) => declaration.name == name and declaration.output is :stream
+    :measure(name) => declaration.name == name and declaration.output is :measurement
+    :run(command) => command.is_empty() or declaration.command == command
+    :reads(stream) => declaration.reads.has(stream)
+    :needs(measure) => declaration.needs.has(measure)
+    :size(_) => declaration.size is not none
+    :deliver(file) => declaration.destination is some(path) and identical(path, file.path())
+  }
+}
+
+// Whether each option went to the step that was begun last before it.
+spec fn has_options(declarations: [Declaration], options: [StepOption]) -> Bool {
+  declarations.size == steps_begun(options)
+    and every at, option in options {
+      declarations.get(steps_begun(options[..=at]) - 1) is some(owner) and has_option(owner, option)
+    }
+    and every number, each in declarations { each.reads == reads_of(options, number) }
+}
+
 fn declarations_in(options: [StepOption]) -> List<Declaration> {
+  claim if succeeds { has_options(result, options) }
+
   var declarations = List<Declaration>()
-  for option in options {
+  for at, option in options {
+    invariant has_options(declarations, options[..at])
+
     if option is :step(name) { declarations.push(begin(name, :stream)) }
     if option is :measure(name) { declarations.push(begin(name, :measurement)) }
     edit current = declarations.last() else fail refusal("begin with --step or --measure")

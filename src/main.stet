@@ -21,6 +21,14 @@ claim before Stdin.read(_) { job.Job.new returned _ }
 claim before process.Process.start(_, _, _, _) { job.Job.new returned _ }
 claim never uses Stdin except [Stdin.read]
 
+// There's one run, and it's of the job that the host declared.
+claim before runner.run(plan, _) {
+  not runner.run called
+    and any job.Job.new(_, _) returned declared { identical(plan.job, declared) }
+}
+
+claim never uses job.Job.new except [arguments.read_request]
+
 // Commands are only started by the function that requires their measurements.
 claim never uses exec.start except [runner.start_step]
 

@@ -17,6 +17,8 @@ pub data Choice { plan: Plan, is_best: Bool }
 
 // Of the plans with the fewest rounds, returns the one that costs least.
 pub fn choose_plan(take job: Job, effort: Int = default_effort) -> Choice {
+  claim identical(result.plan.job, old job)
+
   earliest = plan.schedule(job)
   var search = Search {
     job,
@@ -48,6 +50,8 @@ data Branch { round: Size, bound: Cost }
 
 // In `rounds`, the first `settled` steps are decided, and the rest are as early as they can be.
 fn Search.explore(edit self, rounds: [Size], settled: Size) {
+  claim identical(@job, old @job)
+
   cost = least_cost(@job, rounds, rounds)
   if cost < @best_cost {
     @best = rounds
