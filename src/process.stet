@@ -32,10 +32,36 @@ pub data Interrupted {}
 // What a stream has next. After `interrupted` nothing is lost, and it can be asked again.
 pub type Arrival = bytes(List<u8>) | end | interrupted | failed(StepFailed)
 
+pub spec fn bytes_in(arrival: Arrival?) -> [u8] {
+  if arrival is some(:bytes(bytes)) { bytes } else { [] }
+}
+
 fn failure(name: Str, reason: Str) -> StepFailed { StepFailed { message: "{name} {reason}" } }
+
+spec fn sets_variables(options: exec.Start, given: [Measurement]) -> Bool {
+  options.settings.size == given.size and every at, variable in options.settings {
+    variable.name == given[at].name and variable.value == given[at].value
+  }
+}
 
 // The first input is the command's standard input, and the rest are descriptors 3, 4 and so on.
 pub fn Process.start(name: Str, line: Str, input_count: Size, given: [Measurement]) -> Process {
+  // It starts that line, once, with just these measurements as its variables.
+  claim exec.start.calls.size <= 1
+  claim before exec.start(command, options) {
+    identical(command, exec.any_program("/bin/sh", ["-c", "--", line]))
+      and sets_variables(options, given)
+  }
+
+  claim if succeeds {
+    result.name == name
+      and result.inputs.size == input_count
+      and any exec.start(_, _) returned :started(started) { identical(started, result.child) }
+      and any Exec.stream(owner, which) returned some(pipe) {
+        identical(owner, result.child) and which is :output and identical(pipe, result.output)
+      }
+  }
+
   // The command gets copies of the read ends, and these are closed on return.
   var read_ends = List<net.Conn>(), inputs = List<net.Conn>()
   for _ in 0..input_count {
@@ -68,9 +94,25 @@ pub fn Process.start(name: Str, line: Str, input_count: Size, given: [Measuremen
   Process { name, child, output, inputs }
 }
 
+// Whether this process's own command has been seen to exit with 0.
+pub spec fn Process.has_succeeded(self) -> Bool {
+  any exec.wait_for_end(child) returned :exited(0) { identical(child, @child) }
+}
+
 // The stream only ends once the command has succeeded, so no reader takes a part for the whole.
 pub fn Process.receive(self) -> Arrival {
-  claim if result is :end { exec.wait_for_end returned :exited(0) }
+  claim if result is :end { @has_succeeded() }
+
+  // What it returns is what one read of the command's output gave, and it drops no bytes.
+  claim Net.read.calls.size == 1
+  claim every Net.read(pipe, filled, _) returned answer {
+    identical(pipe.id(), @output)
+      and if answer is :ok(_) {
+        result is :bytes(got) and got == filled
+      } else {
+        result is not :bytes(_)
+      }
+  }
 
   var bytes = List<u8>()
   bytes.reserve(64 << 10)
@@ -92,12 +134,20 @@ pub fn Process.receive(self) -> Arrival {
   }
 }
 
+spec fn received_output() -> [u8] {
+  Process.receive.calls.flat_map(call => bytes_in(call.result))
+}
+
 // Reads all of the command's output, as a value for an environment variable.
 pub fn Process.measure(self) -> Measurement {
-  claim if succeeds { exec.wait_for_end returned :exited(0) }
+  claim if succeeds { @has_succeeded() and result.name == @name }
+  claim before Process.receive(asked) { identical(asked, self) }
+  claim if succeeds { result.value.bytes == received_output().trim() }
 
   var output = List<u8>()
   loop {
+    invariant output == received_output()
+
     match @receive() {
       :bytes(bytes) => output.extend(bytes)
       :end => break
