@@ -1,4 +1,6 @@
 // Carries one stream from its source to a file and to the commands that read it.
+part relay_rules
+
 import exec
 import io
 import net
@@ -26,6 +28,8 @@ type Relay {
   position: Size = 0,
   has_ended: Bool = false,
 }
+  claim have_own_pipes(@readers)
+  claim every reader in @readers { reader.is_within(@backlog.items()) }
 
 // A reader has been sent `chunk` whole chunks of the backlog, and `offset` bytes of the next.
 type Reader { outlet: Outlet, chunk: Size = 0, offset: Size = 0 }
@@ -34,8 +38,35 @@ type Reader { outlet: Outlet, chunk: Size = 0, offset: Size = 0 }
 // reading. The source is read to its end even then, so that its writer isn't cut off. A failure
 // leaves the readers' pipes open.
 pub fn relay(source: Source, file: read io.File?, outlets: [Outlet]) {
+  require every j in 0..outlets.size {
+    every i in 0..j { outlets[i].pipe != outlets[j].pipe }
+  }
+
+  // Each reader is sent the stream from its start, with nothing skipped, repeated or out of order.
+  claim every outlet in outlets { sent_to(outlet.pipe).is_prefix_of(received()) }
+
+  // Its input only ends once it has had the whole stream or has stopped reading, and then it does.
+  claim before Net.close(pipe) { is_done(pipe.id(), received(), receive returned :end) }
+  claim if succeeds {
+    receive returned :end and every outlet in outlets {
+      is_done(outlet.pipe, received(), true) and was_closed(outlet.pipe)
+    }
+  }
+
   var state = Relay { readers: outlets.map(outlet => Reader { outlet }) }
   loop {
+    invariant state.position == received().size and state.has_ended == (receive returned :end)
+    invariant every reader in state.readers {
+      sent_to(reader.outlet.pipe) + reader.owed(state.backlog.items()) == received()
+    }
+
+    invariant every outlet in outlets {
+      serves(state.readers, outlet.pipe)
+        or (sent_to(outlet.pipe).is_prefix_of(received())
+          and was_closed(outlet.pipe)
+          and is_done(outlet.pipe, received(), state.has_ended))
+    }
+
     if not tasks.yield_now() { fail Interrupted {} }
     state.send()
     if state.has_ended and state.readers.is_empty() { return }
@@ -53,6 +84,10 @@ pub fn relay(source: Source, file: read io.File?, outlets: [Outlet]) {
 }
 
 fn Relay.add(edit self, take bytes: List<u8>) {
+  claim every reader in @readers {
+    reader.owed(@backlog.items()) == reader.owed((old @backlog).items()) + old bytes
+  }
+
   @position += bytes.size
   @backlog_bytes += bytes.size
   @backlog.push_back(bytes)
@@ -60,8 +95,42 @@ fn Relay.add(edit self, take bytes: List<u8>) {
 
 // Sends what fits in each pipe, closes those that are done with, and drops what nobody is owed.
 fn Relay.send(edit self) {
+  claim @position == old @position and @has_ended == old @has_ended
+  claim every pipe: net.ConnId { serves(old @readers, pipe) or sent_to(pipe).is_empty() }
+  claim every reader in @readers { (old self).has_advanced(reader, @backlog.items()) }
+  claim every reader in old @readers {
+    serves(@readers, reader.outlet.pipe) or (old self).has_dismissed(reader)
+  }
+
+  claim if @has_ended {
+    every reader in @readers { reader.chunk < @backlog.size }
+  }
+
+  claim before Net.close(pipe) {
+    any reader in old @readers {
+      identical(reader.outlet.pipe, pipe.id())
+        and is_done(pipe.id(), reader.owed((old @backlog).items()), old @has_ended)
+    }
+  }
+
   var remaining = List<Reader>()
-  for each in @readers {
+  for at, each in @readers {
+    invariant have_own_pipes(remaining)
+    invariant every pipe: net.ConnId { serves(@readers[..at], pipe) or sent_to(pipe).is_empty() }
+    invariant every reader in remaining {
+      serves(@readers[..at], reader.outlet.pipe) and reader.is_within(@backlog.items())
+    }
+
+    invariant every reader in remaining { @has_advanced(reader, @backlog.items()) }
+    invariant if @has_ended {
+      every reader in remaining { reader.chunk < @backlog.size }
+    }
+
+    invariant every reader in @readers[..at] {
+      serves(remaining, reader.outlet.pipe) or @has_dismissed(reader)
+    }
+
+    prove not serves(@readers[..at], each.outlet.pipe)
     var reader = each
     is_reading = reader.send(@backlog)
     if is_reading and (@is_behind(reader) or not @has_ended) {
@@ -72,28 +141,73 @@ fn Relay.send(edit self) {
   }
 
   @readers = remaining
+  @drop_sent_chunks()
+}
+
+fn Relay.drop_sent_chunks(edit self) {
+  claim @readers.size == old @readers.size
+  claim every at, reader in @readers {
+    earlier = (old @readers)[at]
+    identical(reader.outlet, earlier.outlet)
+      and reader.owed(@backlog.items()) == earlier.owed((old @backlog).items())
+      and @backlog.size - reader.chunk == old @backlog.size - earlier.chunk
+  }
+
   done = @readers.map(reader => reader.chunk).min() else @backlog.size
   for edit reader in @readers { reader.chunk -= done }
-  for _ in 0..done {
+  for count in 0..done {
+    invariant count <= old @backlog.size and @backlog.items() == (old @backlog).items()[count..]
+
     @backlog_bytes -= (@backlog.pop_front() else panic("a reader is never past the backlog")).size
   }
 }
 
 // Returns false if the reader has stopped reading.
 fn Reader.send(edit self, backlog: Deque<List<u8>>) -> Bool {
+  proved require @is_within(backlog.items())
+  claim @is_within(backlog.items()) and identical(@outlet, old @outlet)
+  claim sent_to(@outlet.pipe) + @owed(backlog.items()) == (old self).owed(backlog.items())
+  claim every other: net.ConnId { identical(other, @outlet.pipe) or sent_to(other).is_empty() }
+  claim result or has_stopped_reading(@outlet.pipe)
+
   while backlog.get(@chunk) is some(bytes) {
-    match Net.write_some(@outlet.pipe, bytes[@offset..]) {
-      :sent(count) => @offset += count
-      :closed => return false
-      :secured => panic("a pipe has no TLS")
+    invariant @is_within(backlog.items()) and identical(@outlet, old @outlet)
+    invariant sent_to(@outlet.pipe) + @owed(backlog.items()) == (old self).owed(backlog.items())
+    invariant every other: net.ConnId {
+      identical(other, @outlet.pipe) or sent_to(other).is_empty()
     }
 
+    @offset += write(@outlet.pipe, bytes[@offset..]).count else return false
     if @offset < bytes.size { break }
     @chunk += 1
     @offset = 0
   }
 
   true
+}
+
+// `count` is none if the reader has stopped reading. The rest is for claims, which can add up a
+// function's results but not its arguments.
+data Written { count: Size?, pipe: net.ConnId, bytes: ProofOnly<List<u8>> }
+
+fn write(pipe: net.ConnId, bytes: [u8]) -> Written {
+  claim Net.write_some.calls.size == 1 and identical(result.pipe, pipe)
+  claim (result.count else 0) <= bytes.size and result.bytes == bytes[..result.count else 0]
+  claim any Net.write_some(to, offered) returned answer {
+    identical(to.id(), pipe)
+      and offered == bytes
+      and if answer is :sent(count) {
+        result.count == count
+      } else {
+        answer is :closed and result.count is none
+      }
+  }
+
+  match Net.write_some(pipe, bytes) {
+    :sent(count) => Written { count: Size(count), pipe, bytes: proof_only(bytes[..count]) }
+    :closed => Written { count: none, pipe, bytes: proof_only([]) }
+    :secured => panic("a pipe has no TLS")
+  }
 }
 
 fn Relay.is_behind(self, reader: Reader) -> Bool { reader.chunk < @backlog.size }
