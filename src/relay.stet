@@ -28,6 +28,7 @@ type Relay {
   position: Size = 0,
   has_ended: Bool = false,
 }
+  claim @backlog_bytes == @backlog.items().sum(bytes => bytes.size)
   claim have_own_pipes(@readers)
   claim every reader in @readers { reader.is_within(@backlog.items()) }
 
@@ -53,8 +54,35 @@ pub fn relay(source: Source, file: read io.File?, outlets: [Outlet]) {
     }
   }
 
+  claim never uses Net.write except [write]
+
+  // It reads that source alone, from where it had got to, and never past the end.
+  claim before receive(asked, position) {
+    identical(asked, source) and position == received().size and not receive returned :end
+  }
+
+  claim never uses Stdin except [receive]
+  claim never uses Net.read except [receive]
+  claim if succeeds and source is :command(writer) { writer.has_succeeded() }
+
+  // The file gets each piece once, at its place in the stream.
+  claim before io.File.write_at(written, at, bytes) {
+    file is some(kept)
+      and identical(written, kept)
+      and io.File.write_at.calls.size == pieces_received() - 1
+      and last receive returned :bytes(piece)
+      and bytes == piece
+      and at + bytes.size == received().size
+  }
+
+  claim if succeeds and file is not none {
+    io.File.write_at.calls.size == pieces_received() and io.File.write_at never failed
+  }
+
   var state = Relay { readers: outlets.map(outlet => Reader { outlet }) }
   loop {
+    invariant file is none or io.File.write_at.calls.size == pieces_received()
+    invariant if state.has_ended and source is :command(writer) { writer.has_succeeded() }
     invariant state.position == received().size and state.has_ended == (receive returned :end)
     invariant every reader in state.readers {
       sent_to(reader.outlet.pipe) + reader.owed(state.backlog.items()) == received()
@@ -69,6 +97,7 @@ pub fn relay(source: Source, file: read io.File?, outlets: [Outlet]) {
 
     if not tasks.yield_now() { fail Interrupted {} }
     state.send()
+    prove every outlet in outlets { sent_to(outlet.pipe).is_prefix_of(received()) }
     if state.has_ended and state.readers.is_empty() { return }
 
     match state.wait(source) else continue {
@@ -221,6 +250,9 @@ fn Relay.may_be_jammed(self) -> Bool {
 
 // Waits for the source, or for room in a full pipe. Returns none if the source wasn't asked.
 fn Relay.wait(edit self, source: Source) -> Arrival? {
+  // What the source gives is never lost, even if a pipe wins the race.
+  claim received() == process.bytes_in(result)
+
   position = @position
   full = @readers.filter(reader => @is_behind(reader)).map(reader => reader.outlet.pipe)
   if full.is_empty() { return receive(source, position) }
@@ -246,6 +278,32 @@ fn wait_for_room(pipes: [net.ConnId]) -> Bool {
 }
 
 fn receive(source: Source, position: Size) -> Arrival {
+  // It asks its source once, and passes on the bytes or the end that it's given.
+  claim Stdin.read.calls.size == if source is :upload { 1 } else { 0 }
+  claim every Stdin.read(_) returned answer {
+    (result is :end) == (answer is :closed)
+      and process.bytes_in(result) == if answer is :ok(bytes) { bytes } else { [] }
+  }
+
+  claim Process.receive.calls.size == if source is :command(_) { 1 } else { 0 }
+  claim every Process.receive(asked) returned answer {
+    source is :command(writer) and identical(asked, writer) and result == answer
+  }
+
+  claim io.File.next_at.calls.size == if source is :file(_) { 1 } else { 0 }
+  claim before io.File.next_at(asked, at) {
+    source is :file(kept) and identical(asked, kept) and at == position
+  }
+
+  claim if io.File.next_at failed _ { result is :failed(_) }
+  claim every io.File.next_at(_, _) returned answer {
+    if answer is some(bytes) {
+      result is :bytes(passed) and passed == bytes
+    } else {
+      result is :end
+    }
+  }
+
   match source {
     :upload => receive_upload()
     :command(process) => process.receive()

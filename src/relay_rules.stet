@@ -6,6 +6,8 @@ spec fn received() -> [u8] {
   receive.calls.flat_map(call => process.bytes_in(call.result))
 }
 
+spec fn pieces_received() -> Int { receive.calls.count(call => call.result is some(:bytes(_))) }
+
 spec fn sent_to(pipe: net.ConnId) -> [u8] {
   write.calls.flat_map(call => part_sent(call.result, pipe))
 }

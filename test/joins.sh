@@ -16,6 +16,12 @@ expect_exit 0 --step thrice --reads upload --reads upload --reads upload \
   --run 'cat - /dev/fd/4 /dev/fd/3' --deliver thrice
 cat upload upload upload | cmp - thrice
 
+# While the backlog grows, one reader gives up in the middle of a chunk, and another takes odd-sized
+# pieces, so that writes to it are partial.
+expect_exit 0 --step uneven --reads upload --reads upload --reads upload --deliver uneven \
+  --run 'head -c 3000001 <&3; exec 3<&-; head -c 70001 <&4; dd bs=4099 status=none; cat <&4'
+{ head -c 3000001 upload; head -c 70001 upload; cat upload; tail -c +70002 upload; } | cmp - uneven
+
 # The readers of a parked stream don't wait for each other.
 expect_exit 0 --measure bytes --reads upload --run 'wc -c' \
   --step twice --reads upload --reads upload --needs bytes --run 'cat - /dev/fd/3' --deliver twice
