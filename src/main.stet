@@ -31,6 +31,8 @@ claim never uses job.Job.new except [arguments.read_request]
 
 // Commands are only started by the function that requires their measurements.
 claim never uses exec.start except [runner.start_step]
+claim never uses exec.start except [process.Process.start]
+claim never uses process.Process.start except [runner.run]
 
 // Nothing is delivered unless every round has succeeded.
 claim before Storage.deliver(_) { runner.run returned _ }

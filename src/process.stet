@@ -15,7 +15,7 @@ const max_variable_bytes = 128 << 10
 
 // `inputs` are this program's ends of the pipes that the command reads.
 pub type Process {
-  name: Text,
+  pub readonly name: Text,
   child: exec.Child,
   output: net.ConnId,
   pub readonly inputs: List<net.Conn>,

@@ -1,6 +1,9 @@
 // Runs a plan's rounds one after another, and the steps of each round together.
+part runner_rules
+
 import io
 import tasks
+import ./job { Step }
 import ./loops
 import ./plan { Plan }
 import ./process { Measurement, Process, StepFailed }
@@ -14,15 +17,15 @@ type Processes = Map<Size, Process>
 // One reading of a stream, and the pipes that it goes to.
 data Flow { stream: Size, outlets: List<Outlet> }
 
-// Whether every measurement of the rounds before `round` has been taken.
-spec fn has_earlier(plan: Plan, round: Int, measurements: Measurements) -> Bool {
-  every id, step in plan.job.steps {
-    if step.output is :measurement and plan.rounds[id] < round { measurements.has(id) }
-  }
-}
-
 // Fills the drafts in `storage`, and returns the measurements in the order that they were taken.
 pub fn run(plan: Plan, edit storage: Storage) -> List<Measurement> {
+  // Whenever a command starts, it's a step's, and is given the measurements that the step needs.
+  claim before Process.start(name, line, _, given) {
+    any step in plan.job.steps {
+      is_command_of(step, name, line) and has_its_measurements(plan, step, given)
+    }
+  }
+
   // A round's parked streams are only released once that round has succeeded.
   claim before Storage.release(_, _, released) { run_round(round: released) returned _ }
   claim if succeeds { run_round never failed }
@@ -31,6 +34,9 @@ pub fn run(plan: Plan, edit storage: Storage) -> List<Measurement> {
   for round in 0..plan.round_count() {
     // The plan puts a step after its measurements' rounds, so this is all that it needs to start.
     invariant has_earlier(plan, round, measurements)
+    invariant every id, taken in measurements {
+      id < plan.job.steps.size and is_measured_by(plan.job.steps[id], taken)
+    }
 
     run_round(plan, round, storage, edit measurements)
     storage.record_usage()
@@ -44,14 +50,27 @@ pub fn run(plan: Plan, edit storage: Storage) -> List<Measurement> {
 fn run_round(plan: Plan, round: Size, storage: Storage, edit measurements: Measurements) {
   proved require has_earlier(plan, round, measurements)
   claim if succeeds { has_earlier(plan, round + 1, measurements) }
+  claim every id, taken in measurements {
+    ((old measurements).get(id) is some(earlier) and identical(earlier, taken))
+      or (id < plan.job.steps.size and is_measured_by(plan.job.steps[id], taken))
+  }
 
   var processes = Processes()
   measures = plan.steps_in(round).filter(id => plan.job.steps[id].output is :measurement)
   (taken, _) = {
-    for id in plan.steps_in(round) { start_step(plan, id, measurements, edit processes) }
+    for id in plan.steps_in(round) {
+      invariant every owner, running in processes {
+        owner < plan.job.steps.size
+          and running.name == plan.job.steps[owner].name
+          and is_process_of(plan.job.steps[owner], running)
+      }
+
+      start_step(plan, id, measurements, edit processes)
+    }
+
     flows = flows_in(plan, round, processes)
     tasks.all(
-      () => tasks.map(measures, id => processes[id].measure()),
+      () => measure_all(measures, processes),
       () => tasks.map(flows, flow => carry(plan, round, flow, processes, storage)),
     )
   } catch e {
@@ -59,7 +78,28 @@ fn run_round(plan: Plan, round: Size, storage: Storage, edit measurements: Measu
     fail e
   }
 
-  for at, id in measures { measurements[id] = taken[at] }
+  prove every at, id in measures {
+    id < plan.job.steps.size and is_measured_by(plan.job.steps[id], taken[at])
+  }
+
+  for at, id in measures {
+    invariant every each, value in measurements {
+      ((old measurements).get(each) is some(earlier) and identical(earlier, value))
+        or (each < plan.job.steps.size and is_measured_by(plan.job.steps[each], value))
+    }
+
+    measurements[id] = taken[at]
+  }
+}
+
+fn measure_all(ids: [Size], processes: Processes) -> List<Measurement> {
+  claim if succeeds {
+    result.size == ids.size and every at, id in ids {
+      processes.get(id) is some(running) and is_taken_from(running, result[at])
+    }
+  }
+
+  tasks.map(ids, id => processes[id].measure())
 }
 
 fn start_step(plan: Plan, id: Size, measurements: Measurements, edit processes: Processes) {

@@ -1,0 +1,43 @@
+// The terms of the runner's claims. They look back at the calls that have been made so far.
+part of runner
+
+// No two steps have one name, so this picks out the step's own process.
+spec fn is_process_of(step: Step, running: Process) -> Bool {
+  any Process.start(name, line, _, _) returned started {
+    identical(started, running) and is_command_of(step, name, line)
+  }
+}
+
+spec fn is_command_of(step: Step, name: Str, line: Str) -> Bool {
+  step.name == name and step.source is :command(own) and own == line
+}
+
+spec fn is_taken_from(running: Process, measurement: Measurement) -> Bool {
+  measurement.name == running.name
+    and running.has_succeeded()
+    and any Process.measure(asked) returned taken {
+      identical(asked, running) and identical(taken, measurement)
+    }
+}
+
+// Whether this measurement has that step's name, and was taken from its command, which succeeded.
+spec fn is_measured_by(step: Step, measurement: Measurement) -> Bool {
+  measurement.name == step.name
+    and any Process.start(name, line, _, _) returned started {
+      is_command_of(step, name, line) and is_taken_from(started, measurement)
+    }
+}
+
+// Whether `given` has just the measurements that `step` needs, each from its own step's command.
+spec fn has_its_measurements(plan: Plan, step: Step, given: [Measurement]) -> Bool {
+  given.size == step.needs.size and every at, measure in step.needs {
+    plan.job.steps.get(measure) is some(measurer) and is_measured_by(measurer, given[at])
+  }
+}
+
+// Whether every measurement of the rounds before `round` has been taken.
+spec fn has_earlier(plan: Plan, round: Int, measurements: Measurements) -> Bool {
+  every id, step in plan.job.steps {
+    if step.output is :measurement and plan.rounds[id] < round { measurements.has(id) }
+  }
+}
