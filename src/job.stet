@@ -42,11 +42,13 @@ pub data Step {
 pub type Job { pub readonly steps: List<Step> }
   claim is_well_formed(@steps)
   claim @steps.all_distinct(step => step.name)
+  claim every id, step in @steps { (step.source is :upload) == (id == 0) }
 
-// A step only waits for earlier ones, so there's no circle, and what it needs are measurements.
+// A step only waits for earlier ones, so there's no circle. It reads streams and needs
+// measurements.
 pub spec fn is_well_formed(steps: [Step]) -> Bool {
   every id, step in steps {
-    every stream in step.reads { stream < id }
+    every stream in step.reads { stream < id and steps[stream].output is :stream }
       and every measure in step.needs { measure < id and steps[measure].output is :measurement }
   }
 }
@@ -88,6 +90,7 @@ pub fn Job.new(upload_size: Size, declarations: [Declaration]) -> Job {
     }
 
     invariant is_well_formed(steps)
+    invariant every id, step in steps { (step.source is :upload) == (id == 0) }
     invariant streams.has(upload_name)
     invariant every earlier in positions[..done] {
       if declarations[earlier].output is :stream {

@@ -77,6 +77,10 @@ pub fn Plan.round_count(self) -> Size {
 
 pub fn Plan.steps_in(self, round: Size) -> List<Size> {
   claim every id in result { id < @rounds.size and @rounds[id] == round }
+  claim every j, id in result {
+    every i in 0..j { result[i] < id }
+  }
+
   claim every id in 0..@rounds.size {
     if @rounds[id] == round { result.has(id) }
   }

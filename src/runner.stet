@@ -116,12 +116,53 @@ fn start_step(plan: Plan, id: Size, measurements: Measurements, edit processes: 
 // A stream that's made in this round flows to all its readers at once. One from an earlier round is
 // read from disk for each of them, so that none waits for another.
 fn flows_in(plan: Plan, round: Size, processes: Processes) -> List<Flow> {
+  // Each stream of the round has one flow, so its source is read once.
+  claim every id, step in plan.job.steps {
+    if plan.rounds[id] == round and step.output is :stream {
+      any flow in result { flow.stream == id }
+    }
+  }
+
+  claim every flow in result {
+    flow.stream < plan.rounds.size and plan.rounds[flow.stream] <= round
+  }
+
+  claim every j, flow in result {
+    if plan.rounds.get(flow.stream) == round {
+      every i in 0..j { result[i].stream != flow.stream }
+    }
+  }
+
+  // Each of a step's pipes is in a flow of the stream that it reads there.
+  claim every id, step in plan.job.steps {
+    if plan.rounds[id] == round {
+      every at, stream in step.reads {
+        any flow in result { feeds(flow, stream, processes, id, at) }
+      }
+    }
+  }
+
   looped = loops.steps_in_loops(plan, round)
   var live = Map<Size, Flow>(), replayed = List<Flow>()
-  for id in plan.steps_in(round) {
+  ids = plan.steps_in(round)
+  for done, id in ids {
+    invariant are_sorted_by_round(plan, round, live, replayed)
+    invariant every stream, _ in live { ids[..done].has(stream) }
+    invariant every each in ids[..done] { is_connected(plan, each, processes, live, replayed) }
+
     step = plan.job.steps[id]
+    prove not live.has(id)
     if step.output is :stream { live[id] = Flow { stream: id, outlets: [] } }
     for at, stream in step.reads {
+      invariant are_sorted_by_round(plan, round, live, replayed)
+      invariant every each, _ in live { ids[..=done].has(each) }
+      invariant every each in ids[..done] { is_connected(plan, each, processes, live, replayed) }
+      invariant step.output is :measurement or live.has(id)
+      invariant every input in 0..at {
+        is_fed(step.reads[input], processes, id, input, live, replayed)
+      }
+
+      prove if plan.rounds[stream] == round { ids[..done].has(stream) and live.has(stream) }
       pipe = processes[id].inputs[at].id()
       outlet = Outlet { pipe, is_in_loop: looped.has(id) and looped.has(stream) }
       if edit live.get(stream) is some(flow) {
@@ -136,6 +177,28 @@ fn flows_in(plan: Plan, round: Size, processes: Processes) -> List<Flow> {
 }
 
 fn carry(plan: Plan, round: Size, flow: Flow, processes: Processes, storage: Storage) {
+  claim relay.relay.calls.size <= 1
+  claim if succeeds { relay returned _ }
+
+  // A stream comes from its own step and goes to its own file, which is where later rounds read it.
+  claim before relay(source, file, outlets) {
+    identical(outlets, flow.outlets)
+      and plan.job.steps.get(flow.stream) is some(maker)
+      and match source {
+        :file(kept) => plan.rounds[flow.stream] < round
+          and file is none
+          and storage.file(flow.stream) is some(own)
+          and identical(kept, own)
+        :upload => plan.rounds[flow.stream] >= round
+          and maker.source is :upload
+          and identical(file, storage.file(flow.stream))
+        :command(writer) => plan.rounds[flow.stream] >= round
+          and processes.get(flow.stream) is some(own)
+          and identical(writer, own)
+          and identical(file, storage.file(flow.stream))
+      }
+  }
+
   id = flow.stream
   step = plan.job.steps[id]
   {

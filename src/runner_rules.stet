@@ -41,3 +41,47 @@ spec fn has_earlier(plan: Plan, round: Int, measurements: Measurements) -> Bool 
     if step.output is :measurement and plan.rounds[id] < round { measurements.has(id) }
   }
 }
+
+// Whether `flow` carries `stream` to the input `at` of the step `id`.
+spec fn feeds(flow: Flow, stream: Size, processes: Processes, id: Size, at: Int) -> Bool {
+  flow.stream == stream
+    and processes.get(id) is some(reader)
+    and reader.inputs.get(at) is some(input)
+    and any outlet in flow.outlets { identical(outlet.pipe, input.id()) }
+}
+
+// The rest describe the flows that `flows_in` has gathered so far.
+spec fn are_sorted_by_round(
+  plan: Plan,
+  round: Int,
+  live: Map<Size, Flow>,
+  replayed: [Flow],
+) -> Bool {
+  every stream, flow in live {
+    flow.stream == stream and plan.rounds.get(stream) is some(made) and made == round
+  } and every flow in replayed { plan.rounds.get(flow.stream) is some(made) and made < round }
+}
+
+spec fn is_connected(
+  plan: Plan,
+  id: Size,
+  processes: Processes,
+  live: Map<Size, Flow>,
+  replayed: [Flow],
+) -> Bool {
+  plan.job.steps.get(id) is some(step)
+    and (step.output is :measurement or live.has(id))
+    and every at, stream in step.reads { is_fed(stream, processes, id, at, live, replayed) }
+}
+
+spec fn is_fed(
+  stream: Size,
+  processes: Processes,
+  id: Size,
+  at: Int,
+  live: Map<Size, Flow>,
+  replayed: [Flow],
+) -> Bool {
+  (live.get(stream) is some(flow) and feeds(flow, stream, processes, id, at))
+    or any each in replayed { feeds(each, stream, processes, id, at) }
+}
