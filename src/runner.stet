@@ -30,10 +30,28 @@ pub fn run(plan: Plan, edit storage: Storage) -> List<Measurement> {
   claim before Storage.release(_, _, released) { run_round(round: released) returned _ }
   claim if succeeds { run_round never failed }
 
+  // By then, each step of that round and of those before it has finished.
+  claim before Storage.release(_, given, released) {
+    identical(given, plan) and every id, step in plan.job.steps {
+      if plan.rounds[id] <= released { has_finished(step) }
+    }
+  }
+
+  claim if succeeds {
+    every step in plan.job.steps { has_finished(step) }
+  }
+
+  // Even if it fails, it leaves no command running, so the caller can delete the parked streams.
+  claim not is_any_left_running()
+
   var measurements = Measurements()
   for round in 0..plan.round_count() {
     // The plan puts a step after its measurements' rounds, so this is all that it needs to start.
     invariant has_earlier(plan, round, measurements)
+    invariant every id, step in plan.job.steps {
+      if plan.rounds[id] < round { has_finished(step) }
+    }
+
     invariant every id, taken in measurements {
       id < plan.job.steps.size and is_measured_by(plan.job.steps[id], taken)
     }
@@ -50,34 +68,43 @@ pub fn run(plan: Plan, edit storage: Storage) -> List<Measurement> {
 fn run_round(plan: Plan, round: Size, storage: Storage, edit measurements: Measurements) {
   proved require has_earlier(plan, round, measurements)
   claim if succeeds { has_earlier(plan, round + 1, measurements) }
+  claim if succeeds {
+    every id, step in plan.job.steps {
+      if plan.rounds[id] == round { has_finished(step) }
+    }
+  }
+
+  claim not is_any_left_running()
   claim every id, taken in measurements {
     ((old measurements).get(id) is some(earlier) and identical(earlier, taken))
       or (id < plan.job.steps.size and is_measured_by(plan.job.steps[id], taken))
   }
 
+  // All of the round's flows are carried, and only once.
+  claim before carry_all(given, now, carried, _, _) {
+    identical(given, plan)
+      and now == round
+      and not carry_all called
+      and any flows_in(_, asked, _) returned made { asked == round and identical(carried, made) }
+  }
+
+  claim if succeeds { carry_all returned _ }
+
   var processes = Processes()
   measures = plan.steps_in(round).filter(id => plan.job.steps[id].output is :measurement)
   (taken, _) = {
-    for id in plan.steps_in(round) {
-      invariant every owner, running in processes {
-        owner < plan.job.steps.size
-          and running.name == plan.job.steps[owner].name
-          and is_process_of(plan.job.steps[owner], running)
-      }
-
-      start_step(plan, id, measurements, edit processes)
-    }
-
+    start_round(plan, round, measurements, edit processes)
     flows = flows_in(plan, round, processes)
     tasks.all(
       () => measure_all(measures, processes),
-      () => tasks.map(flows, flow => carry(plan, round, flow, processes, storage)),
+      () => carry_all(plan, round, flows, processes, storage),
     )
   } catch e {
     process.stop_all(processes)
     fail e
   }
 
+  prove every _, running in processes { running.has_succeeded() }
   prove every at, id in measures {
     id < plan.job.steps.size and is_measured_by(plan.job.steps[id], taken[at])
   }
@@ -100,6 +127,46 @@ fn measure_all(ids: [Size], processes: Processes) -> List<Measurement> {
   }
 
   tasks.map(ids, id => processes[id].measure())
+}
+
+fn carry_all(plan: Plan, round: Size, flows: [Flow], processes: Processes, storage: Storage) {
+  claim if succeeds {
+    every flow in flows {
+      any carry(flow: carried) returned _ { identical(carried, flow) }
+    }
+  }
+
+  claim if succeeds {
+    every flow in flows { has_source_finished(plan, round, flow, processes) }
+  }
+
+  claim if succeeds { carry.calls.size == flows.size }
+
+  _ = tasks.map(flows, flow => carry(plan, round, flow, processes, storage))
+}
+
+fn start_round(plan: Plan, round: Size, measurements: Measurements, edit processes: Processes) {
+  proved require has_earlier(plan, round, measurements) and processes.is_empty()
+  claim are_of_round(plan, round, processes)
+  claim are_those_started(plan, processes)
+  claim if succeeds {
+    every id, step in plan.job.steps {
+      if plan.rounds[id] == round and step.source is :command(_) { processes.has(id) }
+    }
+  }
+
+  ids = plan.steps_in(round)
+  for done, id in ids {
+    invariant are_of_round(plan, round, processes)
+    invariant are_those_started(plan, processes)
+    invariant every owner, _ in processes { ids[..done].has(owner) }
+    invariant every each in ids[..done] {
+      plan.job.steps[each].source is :upload or processes.has(each)
+    }
+
+    prove not processes.has(id)
+    start_step(plan, id, measurements, edit processes)
+  }
 }
 
 fn start_step(plan: Plan, id: Size, measurements: Measurements, edit processes: Processes) {
@@ -178,7 +245,9 @@ fn flows_in(plan: Plan, round: Size, processes: Processes) -> List<Flow> {
 
 fn carry(plan: Plan, round: Size, flow: Flow, processes: Processes, storage: Storage) {
   claim relay.relay.calls.size <= 1
-  claim if succeeds { relay returned _ }
+  claim if succeeds {
+    relay returned _ and has_source_finished(plan, round, flow, processes)
+  }
 
   // A stream comes from its own step and goes to its own file, which is where later rounds read it.
   claim before relay(source, file, outlets) {

@@ -35,6 +35,48 @@ spec fn has_its_measurements(plan: Plan, step: Step, given: [Measurement]) -> Bo
   }
 }
 
+// Whether the step's command has been seen to exit with 0.
+spec fn has_finished(step: Step) -> Bool {
+  step.source is :upload
+    or any Process.start(name, line, _, _) returned started {
+      is_command_of(step, name, line) and started.has_succeeded()
+    }
+}
+
+spec fn has_source_finished(plan: Plan, round: Int, flow: Flow, processes: Processes) -> Bool {
+  if flow.stream > 0 and plan.rounds.get(flow.stream) is some(made) and made == round {
+    processes.get(flow.stream) is some(writer) and writer.has_succeeded()
+  }
+}
+
+spec fn is_any_left_running() -> Bool {
+  any Process.start(_, _, _, _) returned started {
+    not started.has_succeeded() and not was_stopped(started)
+  }
+}
+
+spec fn was_stopped(running: Process) -> Bool {
+  any process.stop_all(stopped) returned _ { is_among(running, stopped) }
+}
+
+spec fn is_among(running: Process, processes: Processes) -> Bool {
+  any _, each in processes { identical(each, running) }
+}
+
+spec fn are_of_round(plan: Plan, round: Int, processes: Processes) -> Bool {
+  every id, running in processes {
+    plan.job.steps.get(id) is some(step) and plan.rounds[id] == round and running.name == step.name
+  }
+}
+
+// Whether `processes` has just those that were started, each under its own step.
+spec fn are_those_started(plan: Plan, processes: Processes) -> Bool {
+  every Process.start(_, _, _, _) returned started { is_among(started, processes) }
+    and every id, running in processes {
+      plan.job.steps.get(id) is some(step) and is_process_of(step, running)
+    }
+}
+
 // Whether every measurement of the rounds before `round` has been taken.
 spec fn has_earlier(plan: Plan, round: Int, measurements: Measurements) -> Bool {
   every id, step in plan.job.steps {
