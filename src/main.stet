@@ -3,6 +3,7 @@
 // Plans a podcast's processing, so that its steps stream together where they can.
 import cli
 import exec
+import file_changes
 import io
 import sockets
 import system
@@ -11,6 +12,7 @@ import ./arguments
 import ./job
 import ./plan { Plan }
 import ./process
+import ./relay
 import ./report
 import ./runner
 import ./search { Choice }
@@ -20,6 +22,12 @@ import ./storage { Storage, StorageError }
 claim before Stdin.read(_) { job.Job.new returned _ }
 claim before process.Process.start(_, _, _, _) { job.Job.new returned _ }
 claim never uses Stdin except [Stdin.read]
+
+// Only the relay reads the upload, or writes to a pipe or a file.
+claim never uses Stdin except [relay.relay]
+claim never uses Net.write except [relay.relay]
+claim never uses io.File.write_at except [relay.relay]
+claim never uses relay.relay except [runner.carry]
 
 // There's one run, and it's of the job that the host declared.
 claim before runner.run(plan, _) {
@@ -36,6 +44,25 @@ claim never uses process.Process.start except [runner.run]
 
 // Nothing is delivered unless every round has succeeded.
 claim before Storage.deliver(_) { runner.run returned _ }
+claim never uses io.rename except [Storage.deliver]
+
+// There's no other way to replace, cut short or remove a file, or to open an old one for writing.
+// The commands themselves can do as they like.
+claim never uses files except [
+  files.read,
+  file_changes.create_unnamed,
+  io.create_new,
+  io.File.write_at,
+  io.File.sync,
+  io.rename,
+  io.sync_parent,
+  Storage.discard,
+  exec.start,
+]
+
+// Only the runner releases parked streams, and they aren't lost by starting a second Storage.
+claim never uses Storage.release except [runner.run]
+claim before Storage.new() { not Storage.new called }
 
 // The exit codes, apart from 0.
 const failed: u8 = 1
@@ -59,6 +86,8 @@ fn print(text: Str) -> u8 {
 
 // Returns the report, or fails with an exit code and the reason.
 fn carry_out(plan: Plan, scratch: Path, edit storage: Storage) -> Text {
+  proved require storage.has_no_files()
+
   storage.prepare(plan, scratch) catch e { fail Stopped { exit_code: refused, message: e.message } }
   {
     measurements = runner.run(plan, edit storage)

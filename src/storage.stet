@@ -12,6 +12,9 @@ pub type Storage {
   drafts: Map<Size, Draft> = Map(),
   pub readonly peak: Usage = Usage {},
 }
+  // Once the files are made, only `release` closes one, until the whole Storage is discarded.
+  claim every method except [prepare, release] { identical(@parked, old @parked) }
+  claim every method except [prepare] { identical(@drafts, old @drafts) }
 
 type Draft { file: io.File, path: Path, destination: Path }
 
@@ -24,11 +27,32 @@ pub data StorageError { message: Text }
 
 pub fn Storage.new() -> Storage { Storage {} }
 
+pub spec fn Storage.has_no_files(self) -> Bool { @parked.is_empty() and @drafts.is_empty() }
+
+spec fn is_new_draft(plan: Plan, id: Size, draft: Draft) -> Bool {
+  plan.job.steps.get(id) is some(step)
+    and step.destination is some(wanted)
+    and identical(wanted, draft.destination)
+    and any io.create_new(path, _) returned file {
+      identical(path, draft.path) and identical(file, draft.file)
+    }
+}
+
 // Makes every file now, so that a wrong path is found while the upload is still unread.
 pub fn Storage.prepare(edit self, plan: Plan, scratch: Path) {
+  proved require @has_no_files()
+
+  // A draft is a file that this run created, and is bound for its own step's destination.
+  claim every id, draft in @drafts { is_new_draft(plan, id, draft) }
+  claim if succeeds {
+    every id, step in plan.job.steps { @drafts.has(id) == (step.destination is not none) }
+  }
+
   // With one suffix for all drafts, two spellings of one destination collide.
   suffix = codec.hex(Random.bytes(6))
   for id, step in plan.job.steps {
+    invariant every owner, draft in @drafts { is_new_draft(plan, owner, draft) }
+
     if plan.is_parked(id) {
       @parked[id] = file_changes.create_unnamed(scratch) catch e {
         fail StorageError { message: "can't park {step.name} in {scratch.display()}: {e.reason}" }
@@ -66,6 +90,10 @@ pub fn Storage.release(edit self, plan: Plan, round: Size) {
     @parked.has(id) == ((old @parked).has(id) and plan.last_rounds[id] > round)
   }
 
+  claim every id, file in @parked {
+    (old @parked).get(id) is some(earlier) and identical(file, earlier)
+  }
+
   // No step that has yet to run loses a stream that it reads.
   claim every id, step in plan.job.steps {
     if plan.rounds[id] > round {
@@ -94,6 +122,12 @@ pub fn Storage.deliver(self) -> List<Delivery> {
 // A failure names each file that was replaced. A durable rename can fail either before or after it
 // has replaced one, so the folders are synced separately.
 fn Storage.rename_drafts(self) {
+  claim before io.rename(from, to, _) {
+    any _, draft in @drafts {
+      identical(from, draft.path) and identical(to, draft.destination)
+    }
+  }
+
   var replaced = ""
   for _, draft in @drafts {
     name = draft.destination.display()
@@ -114,6 +148,12 @@ fn Storage.rename_drafts(self) {
 
 // Removes the drafts that weren't delivered, even after a signal.
 pub fn Storage.discard(take self) {
+  claim before io.remove(removed, _) {
+    any _, draft in old @drafts { identical(removed, draft.path) }
+  }
+
+  claim never uses files except [io.remove]
+
   for _, draft in @drafts {
     as_cleanup(() => io.remove(draft.path, durable: false)) catch e {
       Log.line("readonce: a draft is left behind: {e}")
