@@ -88,6 +88,11 @@ fn print(text: Str) -> u8 {
 fn carry_out(plan: Plan, scratch: Path, edit storage: Storage) -> Text {
   proved require storage.has_no_files()
 
+  // The peak in the report is the one that the run recorded.
+  claim before report.describe_run(_, _, peak) {
+    any runner.run(_, used) returned _ { peak == used.peak }
+  }
+
   storage.prepare(plan, scratch) catch e { fail Stopped { exit_code: refused, message: e.message } }
   {
     measurements = runner.run(plan, edit storage)

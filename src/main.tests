@@ -209,3 +209,18 @@ test "a sync that fails after the renames doesn't hide that they happened" {
     expect read_file("out") == "leveled!"
   })
 }
+
+test "a run fits on a disk with just the room that it reports, and not with a byte less" {
+  with_tool(() => {
+    set_up_three_files()
+    room = each(22, 21)
+    main_host().edit_disk(disk => disk.free_bytes = room)
+    result = run_command(three_files, input: "mp3")
+    if room == 22 {
+      expect result.exit_code == 0 and result.stdout.ends_with("peak disk use: 22 bytes\n")
+    } else {
+      expect result.exit_code == 1
+        and result.stderr.starts_with("readonce: can't write small to disk")
+    }
+  })
+}

@@ -41,6 +41,10 @@ pub fn run(plan: Plan, edit storage: Storage) -> List<Measurement> {
     every step in plan.job.steps { has_finished(step) }
   }
 
+  // Disk use is recorded after each round, while all of that round's files are still there.
+  claim before Storage.release(_, _, _) { is_usage_recorded() }
+  claim if succeeds { is_usage_recorded() }
+
   // Even if it fails, it leaves no command running, so the caller can delete the parked streams.
   claim not is_any_left_running()
 

@@ -49,6 +49,10 @@ spec fn has_source_finished(plan: Plan, round: Int, flow: Flow, processes: Proce
   }
 }
 
+spec fn is_usage_recorded() -> Bool {
+  after run_round(_, _, _, _) returned _ { Storage.record_usage returned _ }
+}
+
 spec fn is_any_left_running() -> Bool {
   any Process.start(_, _, _, _) returned started {
     not started.has_succeeded() and not was_stopped(started)

@@ -15,6 +15,7 @@ pub type Storage {
   // Once the files are made, only `release` closes one, until the whole Storage is discarded.
   claim every method except [prepare, release] { identical(@parked, old @parked) }
   claim every method except [prepare] { identical(@drafts, old @drafts) }
+  claim every method except [record_usage] { @peak == old @peak }
 
 type Draft { file: io.File, path: Path, destination: Path }
 
@@ -76,11 +77,53 @@ pub fn Storage.file(self, id: Size) -> read io.File? {
   @parked.get(id)
 }
 
+spec fn was_sized(file: io.File) -> Bool {
+  any io.File.size(asked) returned _ { identical(asked, file) }
+}
+
+// The sum of the first `count` lengths that the system has given.
+spec fn lengths_given(count: Int) -> Int {
+  io.File.size.calls[..max(0, min(count, io.File.size.calls.size))].sum(call => call.result else 0)
+}
+
 // Files only grow during a round, so the peak is at the end of one.
 pub fn Storage.record_usage(edit self) {
+  // It asks the system for each file's length, once, and for the parked ones first.
+  claim if succeeds {
+    io.File.size.calls.size == @parked.size + @drafts.size
+      and every _, file in @parked { was_sized(file) }
+      and every _, draft in @drafts { was_sized(draft.file) }
+  }
+
+  claim before io.File.size(asked) {
+    if io.File.size.calls.size < old @parked.size {
+      any _, file in old @parked { identical(file, asked) }
+    }
+  }
+
+  claim if succeeds {
+    @peak.parked == max(old @peak.parked, lengths_given(@parked.size))
+      and @peak.total == max(old @peak.total, lengths_given(@parked.size + @drafts.size))
+  }
+
   var parked = 0, drafted = 0
-  for _, file in @parked { parked += file.size() }
-  for _, draft in @drafts { drafted += draft.file.size() }
+  for _, file in @parked {
+    invariant io.File.size.calls.size == @parked.size - _rest.size()
+    invariant parked == lengths_given(io.File.size.calls.size)
+    invariant every id, each in @parked { _rest.has(id) or was_sized(each) }
+
+    parked += file.size()
+  }
+
+  for _, draft in @drafts {
+    invariant io.File.size.calls.size == @parked.size + @drafts.size - _rest.size()
+    invariant parked == lengths_given(@parked.size)
+    invariant parked + drafted == lengths_given(io.File.size.calls.size)
+    invariant every id, each in @drafts { _rest.has(id) or was_sized(each.file) }
+
+    drafted += draft.file.size()
+  }
+
   @peak = Usage { parked: max(@peak.parked, parked), total: max(@peak.total, parked + drafted) }
 }
 

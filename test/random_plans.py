@@ -16,6 +16,14 @@ FILTERS = [
     ("tail -c 150000", lambda data: data[-150000:]),  # writes nothing until its input ends
 ]
 
+# Waits for its stream to end, and prints the lengths of the files that the program has open: the
+# sum of those with no name, which are parked, and the sum of them all.
+PROBE = r"""
+cat > /dev/null
+find /proc/$(cat pid)/fd -lname "$(pwd -P)/*" -exec stat -Lc '%h %s' {} + 2> /dev/null |
+  awk '{ total += $2 } $1 == 0 { parked += $2 } END { printf "%d %d", parked, total }'
+"""
+
 
 def random_plan(rng, upload):
     """Returns each step's arguments, and the streams, measurements and readers by name."""
@@ -45,7 +53,7 @@ def random_plan(rng, upload):
     return steps, streams, figures, readers
 
 
-def check(seed, folder):
+def check(seed, folder, has_probes):
     rng = random.Random(seed)
     upload = rng.randbytes(rng.choice([0, 100, 65536, 400_000]))
     steps, streams, figures, readers = random_plan(rng, upload)
@@ -53,14 +61,18 @@ def check(seed, folder):
     for name in delivered:
         steps[name] += ["--deliver", name]
     arguments = sum(rng.sample(list(steps.values()), len(steps)), [])
+    if has_probes:
+        for name in streams:
+            arguments += ["--measure", f"probe_{name}", "--reads", name, "--run", PROBE]
+    program = ["sh", "-c", 'echo $$ > pid; exec "$@"', "sh", os.environ["PROGRAM"]]
     report = subprocess.run(
-        [os.environ["PROGRAM"], "--upload-size", "5", "--scratch", ".", *arguments],
+        [*program, "--upload-size", "5", "--scratch", ".", *arguments],
         input=upload, stdout=subprocess.PIPE, cwd=folder, timeout=60, check=True,
     ).stdout.decode()
 
-    assert sorted(os.listdir(folder)) == sorted(delivered + ["ran"])
+    assert sorted(os.listdir(folder)) == sorted(delivered + ["pid", "ran"])
     assert sorted(open(f"{folder}/ran").read().split()) == sorted(steps), "each step runs once"
-    assert dict(re.findall(r"measured (\w+): (.*)", report)) == figures
+    assert dict(re.findall(r"measured (?!probe_)(\w+): (.*)", report)) == figures
     for name in delivered:
         assert open(f"{folder}/{name}", "rb").read() == streams[name], name
 
@@ -78,11 +90,18 @@ def check(seed, folder):
     assert f"peak parked: {max(parked)} bytes" in report, report
     assert f"peak disk use: {max(total)} bytes" in report, report
 
+    # A probe runs in its stream's round, so a round's last one sees all its files at full length.
+    if has_probes:
+        seen = re.findall(r"measured probe_\w+: (\d+) (\d+)", report)
+        assert f"peak parked: {max(int(size) for size, _ in seen)} bytes" in report, report
+        assert f"peak disk use: {max(int(size) for _, size in seen)} bytes" in report, report
+
 
 for seed in range(int(sys.argv[1]) if len(sys.argv) > 1 else 60):
-    with tempfile.TemporaryDirectory(dir=".") as folder:
-        try:
-            check(seed, folder)
-        except Exception:
-            print(f"seed {seed} failed")
-            raise
+    for has_probes in (False, True):
+        with tempfile.TemporaryDirectory(dir=".") as folder:
+            try:
+                check(seed, folder, has_probes)
+            except Exception:
+                print(f"seed {seed} failed, with {has_probes=}")
+                raise
