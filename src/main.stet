@@ -37,6 +37,16 @@ claim before runner.run(plan, _) {
 
 claim never uses job.Job.new except [arguments.read_request]
 
+// The plan that's run, and that decides what's parked, is the one that the search chose.
+claim before runner.run(plan, _) { is_chosen(plan) and Storage.prepare returned _ }
+claim before Storage.prepare(_, plan, _) { is_chosen(plan) }
+claim never uses file_changes.create_unnamed except [Storage.prepare]
+claim never uses io.create_new except [Storage.prepare]
+
+spec fn is_chosen(plan: Plan) -> Bool {
+  any search.choose_plan(_, _) returned choice { identical(plan, choice.plan) }
+}
+
 // Commands are only started by the function that requires their measurements.
 claim never uses exec.start except [runner.start_step]
 claim never uses exec.start except [process.Process.start]

@@ -11,13 +11,14 @@ pub type Plan {
 }
   claim is_schedule(@job.steps, @rounds)
   claim outlasts_readers(@job.steps, @rounds, @last_rounds)
+  claim ends_with_readers(@job.steps, @rounds, @last_rounds)
 
 // No step runs before the streams that it reads, and each runs after the measurements it needs.
 pub spec fn is_schedule(steps: [Step], rounds: [Size]) -> Bool {
   rounds.size == steps.size and every id, step in steps { is_ready(step, rounds, rounds[id]) }
 }
 
-spec fn is_ready(step: Step, rounds: [Size], round: Int) -> Bool {
+pub spec fn is_ready(step: Step, rounds: [Size], round: Int) -> Bool {
   every stream in step.reads { stream < rounds.size and rounds[stream] <= round }
     and every measure in step.needs { measure < rounds.size and rounds[measure] < round }
 }
@@ -26,6 +27,19 @@ spec fn outlasts_readers(steps: [Step], rounds: [Size], last_rounds: [Size]) -> 
   rounds.size == steps.size and last_rounds.size == steps.size and every id, step in steps {
     every stream in step.reads { stream < steps.size and rounds[id] <= last_rounds[stream] }
   }
+}
+
+spec fn ends_with_readers(steps: [Step], rounds: [Size], last_rounds: [Size]) -> Bool {
+  rounds.size == steps.size
+    and last_rounds.size == steps.size
+    and every stream, last in last_rounds {
+      last == rounds[stream]
+        or any id, step in steps { rounds[id] == last and step.reads.has(stream) }
+    }
+}
+
+pub spec fn is_no_later(rounds: [Size], limits: [Size]) -> Bool {
+  rounds.size <= limits.size and every id, round in rounds { round <= limits[id] }
 }
 
 // `not_before` holds the first steps back, as for `schedule`. Any list gives a valid plan.
@@ -39,6 +53,11 @@ pub fn Plan.new(take job: Job, not_before: [Size] = []) -> Plan {
 // later one there.
 pub fn schedule(job: Job, not_before: [Size] = []) -> List<Size> {
   claim is_schedule(job.steps, result)
+  claim every other: List<Size> {
+    if is_schedule(job.steps, other) and is_no_later(not_before, other) {
+      is_no_later(result, other)
+    }
+  }
 
   var rounds = List<Size>()
   for id, step in job.steps {
@@ -50,6 +69,9 @@ pub fn schedule(job: Job, not_before: [Size] = []) -> List<Size> {
 
 fn first_round(step: Step, rounds: [Size]) -> Size {
   claim is_ready(step, rounds, result)
+  claim every other: Size {
+    if is_ready(step, rounds, other) { result <= other }
+  }
 
   var round: Size = 0
   for stream in step.reads { round = max(round, rounds[stream]) }
@@ -60,6 +82,7 @@ fn first_round(step: Step, rounds: [Size]) -> Size {
 pub fn find_last_rounds(job: Job, rounds: [Size]) -> List<Size> {
   require rounds.size == job.steps.size
   claim outlasts_readers(job.steps, rounds, result)
+  claim ends_with_readers(job.steps, rounds, result)
 
   var last_rounds = copy rounds
   for id, step in job.steps {
@@ -98,7 +121,14 @@ pub fn needs_parking(step: Step, round: Size, last_round: Size) -> Bool {
   round < last_round and step.destination is none
 }
 
+pub spec fn Plan.is_read_later(self, stream: Size) -> Bool {
+  stream < @rounds.size
+    and any id, step in @job.steps { step.reads.has(stream) and @rounds[id] > @rounds[stream] }
+}
+
 pub fn Plan.is_parked(self, id: Size) -> Bool {
+  claim result == (@is_read_later(id) and @job.steps[id].destination is none)
+
   needs_parking(@job.steps[id], @rounds[id], @last_rounds[id])
 }
 

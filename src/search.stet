@@ -1,8 +1,10 @@
 // Chooses which streams to park. Holding a step back for a later round parks what it reads in place
 // of what it writes, so this searches the ways to hold steps back, by branch and bound. It only
 // proposes rounds: `Plan.new` makes a valid plan of whatever it's given.
+part search_rules
+
 import ./job { Job }
-import ./plan { Plan }
+import ./plan { Plan, is_no_later, is_schedule }
 
 // The search can take exponential time, so it stops after this many looks at a step or one of its
 // inputs, which is about a second.
@@ -18,6 +20,11 @@ pub data Choice { plan: Plan, is_best: Bool }
 // Of the plans with the fewest rounds, returns the one that costs least.
 pub fn choose_plan(take job: Job, effort: Int = default_effort) -> Choice {
   claim identical(result.plan.job, old job)
+  claim has_fewest_rounds(result.plan)
+
+  // Even if the search is cut short, a stream is only kept from one round to the next when a step
+  // of the next one waits for a measurement that's taken in the first.
+  claim every_round_waits(result.plan)
 
   earliest = plan.schedule(job)
   var search = Search {
@@ -31,7 +38,9 @@ pub fn choose_plan(take job: Job, effort: Int = default_effort) -> Choice {
   }
 
   search.explore(earliest, 0)
-  Choice { plan: Plan.new(search.job, not_before: search.best), is_best: not search.gave_up }
+  chosen = Plan.new(search.job, not_before: search.best)
+  proof fewest_rounds_all_wait(chosen)
+  Choice { plan: chosen, is_best: not search.gave_up }
 }
 
 type Search {
@@ -44,13 +53,15 @@ type Search {
   effort_per_try: Int,
   gave_up: Bool = false,
 }
+  claim is_schedule(@job.steps, @latest) and is_no_later(@best, @latest)
 
 // A round for one step, and the least that any plan with it can cost.
 data Branch { round: Size, bound: Cost }
 
 // In `rounds`, the first `settled` steps are decided, and the rest are as early as they can be.
 fn Search.explore(edit self, rounds: [Size], settled: Size) {
-  claim identical(@job, old @job)
+  proved require is_no_later(rounds, @latest)
+  claim identical(@job, old @job) and @latest == old @latest
 
   cost = least_cost(@job, rounds, rounds)
   if cost < @best_cost {
@@ -61,6 +72,8 @@ fn Search.explore(edit self, rounds: [Size], settled: Size) {
   id = @next_choice(rounds, settled) else return
   var branches = List<Branch>()
   for round in rounds[id]..=@latest[id] {
+    invariant every branch in branches { branch.round <= @latest[id] }
+
     if not @spend_effort() { return }
     held = @hold_back(rounds, id, round)
     branches.push(Branch { round, bound: least_cost(@job, held, held[..=id] + @latest[id + 1..]) })
@@ -68,6 +81,9 @@ fn Search.explore(edit self, rounds: [Size], settled: Size) {
 
   // The most promising go first, so that a good plan is found early and rules out the others.
   for branch in branches.sorted_by(each => each.bound) {
+    invariant @latest == old @latest
+
+    prove branch.round <= @latest[id]
     if branch.bound >= @best_cost or not @spend_effort() { return }
     @explore(@hold_back(rounds, id, branch.round), id + 1)
   }
@@ -82,6 +98,10 @@ fn Search.next_choice(self, rounds: [Size], settled: Size) -> Size? {
 }
 
 fn Search.hold_back(self, rounds: [Size], id: Size, round: Size) -> List<Size> {
+  claim if is_no_later(rounds, @latest) and id < @latest.size and round <= @latest[id] {
+    is_no_later(result, @latest)
+  }
+
   plan.schedule(@job, not_before: rounds[..id] + [round])
 }
 
@@ -98,10 +118,26 @@ fn least_cost(job: Job, earliest: [Size], latest: [Size]) -> Cost {
 
 // The last round that each step can have without adding a round to the plan.
 fn latest_rounds(job: Job, final_round: Size) -> List<Size> {
+  claim is_schedule(job.steps, result) and every round in result { round <= final_round }
+
   var latest = List.filled(job.steps.size, final_round)
   for id, step in reverse job.steps {
-    for stream in step.reads { latest[stream] = min(latest[stream], latest[id]) }
-    for measure in step.needs { latest[measure] = min(latest[measure], latest[id] - 1) }
+    invariant is_settled_from(job, latest, id, final_round)
+
+    for at, stream in step.reads {
+      invariant is_settled_from(job, latest, id + 1, final_round)
+      invariant every each in step.reads[..at] { latest[each] <= latest[id] }
+
+      latest[stream] = min(latest[stream], latest[id])
+    }
+
+    for at, measure in step.needs {
+      invariant is_settled_from(job, latest, id + 1, final_round)
+      invariant every each in step.reads { latest[each] <= latest[id] }
+      invariant every each in step.needs[..at] { latest[each] < latest[id] }
+
+      latest[measure] = min(latest[measure], latest[id] - 1)
+    }
   }
 
   latest

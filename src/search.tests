@@ -52,11 +52,11 @@ test "a show with thirty formats is planned exactly" {
   expect choice.is_best and choice.plan.parking().peak == 50
 }
 
-// Up to seven steps, of which each takes its inputs from earlier ones.
-fn random_job(seed: Int) -> Job {
+// Each step takes its inputs from earlier ones.
+fn random_job(seed: Int, max_steps: Int = 7) -> Job {
   var rng = random.new(seed), declarations = List<Declaration>()
   var streams: List<Text> = ["upload"], measures = List<Text>()
-  for i in 0..1 + rng.below(7) {
+  for i in 0..1 + rng.below(max_steps) {
     var reads = List<Text>()
     for _ in 0..[0, 1, 1, 1, 1, 2][rng.below(6)] { reads.push(streams[rng.below(streams.size)]) }
     if i == 0 { reads = ["upload"] }
@@ -135,4 +135,35 @@ test "no plan has fewer rounds, and none with as few costs less" (seed: Int) {
   expect all_schedules(job, count).all(rounds => cost <= model_cost(job, rounds, count))
   expect choice.plan.parking().peak == cost.0
   if job.steps.all(step => step.needs.is_empty()) { expect count == 1 and cost.1 == 0 }
+}
+
+// The steps that streams join to `start`, whichever way they flow.
+fn joined_to(job: Job, start: Size) -> Set<Size> {
+  var joined = Set.of([start])
+  for _ in job.steps {
+    for id, step in job.steps {
+      if joined.has(id) or step.reads.any(each => joined.has(each)) {
+        joined.extend(step.reads + [id])
+      }
+    }
+  }
+
+  joined
+}
+
+// Whether a step that's joined to `parked` waits for a measurement that isn't ready in its round.
+fn has_reason_to_park(chosen: Plan, parked: Size) -> Bool {
+  joined_to(chosen.job, parked).any(id => {
+    chosen.job.steps[id].needs.any(each => chosen.rounds[each] >= chosen.rounds[parked])
+  })
+}
+
+test "wherever the search stops, a stream isn't parked for an unrelated step's sake" (seed: Int) {
+  job = random_job(seed, max_steps: 16)
+  for effort in 0..2000 by 50 {
+    chosen = choose_plan(job, effort).plan
+    for id in 0..job.steps.size {
+      if chosen.is_parked(id) { expect has_reason_to_park(chosen, id) }
+    }
+  }
 }

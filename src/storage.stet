@@ -43,6 +43,17 @@ spec fn is_new_draft(plan: Plan, id: Size, draft: Draft) -> Bool {
 pub fn Storage.prepare(edit self, plan: Plan, scratch: Path) {
   proved require @has_no_files()
 
+  // Just those streams are parked that a later round reads, unless they have a draft.
+  claim every id, _ in @parked {
+    plan.is_read_later(id) and plan.job.steps[id].destination is none
+  }
+
+  claim if succeeds {
+    every id, _ in plan.job.steps {
+      if plan.is_read_later(id) { @parked.has(id) or @drafts.has(id) }
+    }
+  }
+
   // A draft is a file that this run created, and is bound for its own step's destination.
   claim every id, draft in @drafts { is_new_draft(plan, id, draft) }
   claim if succeeds {

@@ -1,0 +1,52 @@
+// What `choose_plan` promises about a plan's rounds.
+part of search
+
+spec fn has_fewest_rounds(chosen: Plan) -> Bool {
+  every other: List<Size> {
+    if is_schedule(chosen.job.steps, other) {
+      every round in chosen.rounds {
+        any each in other { round <= each }
+      }
+    }
+  }
+}
+
+// Whether each round after the first has a step that needs a measurement of the round before it.
+spec fn every_round_waits(chosen: Plan) -> Bool {
+  every last in chosen.rounds {
+    every round in 1..=last { waits_for_previous(chosen, round) }
+  }
+}
+
+spec fn waits_for_previous(chosen: Plan, round: Int) -> Bool {
+  any id, step in chosen.job.steps {
+    chosen.rounds[id] == round and any measure in step.needs { chosen.rounds[measure] == round - 1 }
+  }
+}
+
+// Whether no step is after `final_round`, and those from `first` on have their inputs in time.
+spec fn is_settled_from(job: Job, rounds: [Size], first: Int, final_round: Int) -> Bool {
+  rounds.size == job.steps.size and every id, step in job.steps {
+    rounds[id] <= final_round and if id >= first { plan.is_ready(step, rounds, rounds[id]) }
+  }
+}
+
+proof fn fewest_rounds_all_wait(chosen: Plan) {
+  require has_fewest_rounds(chosen)
+  claim every_round_waits(chosen)
+
+  final = chosen.rounds.max() else 0
+  prove every round in 1..=final { waits_for_previous(chosen, round) } by {
+    round_waits(chosen, round)
+  }
+}
+
+// Otherwise that round could be merged with the one before it.
+proof fn round_waits(chosen: Plan, round: Int) {
+  require has_fewest_rounds(chosen), 1 <= round <= (chosen.rounds.max() else 0)
+  claim waits_for_previous(chosen, round)
+
+  merged = chosen.rounds.map(each => if each >= round { Size(each - 1) } else { each })
+  prove every each in merged { each < (chosen.rounds.max() else 0) }
+  prove not is_schedule(chosen.job.steps, merged)
+}
