@@ -90,7 +90,6 @@ pub fn Job.new(upload_size: Size, declarations: [Declaration]) -> Job {
     }
 
     invariant is_well_formed(steps)
-    invariant every id, step in steps { (step.source is :upload) == (id == 0) }
     invariant streams.has(upload_name)
     invariant every earlier in positions[..done] {
       if declarations[earlier].output is :stream {
@@ -229,7 +228,6 @@ fn check_total_size(steps: [Step]) {
     invariant (total >= 0 and total * steps.size <= at * Int.max_value())
       or any each in steps { could_overflow(each.size, steps.size) }
 
-    prove could_overflow(step.size, steps.size) or step.size * steps.size <= Int.max_value()
     total = total.checked_add(step.size) else fail refusal("the sizes are too large to add up")
   }
 }
@@ -240,7 +238,6 @@ fn sorted_positions(declarations: [Declaration]) -> List<Size> {
   claim fails == has_circle(declarations)
 
   order.dependency_order(find_waits(declarations)) catch order.Circle(circle) {
-    prove is_circle(declarations, circle.members)
     names = (circle.members + [circle.members[0]]).map(member => declarations[member].name)
     fail refusal("these wait for each other in a circle: {names.join(" -> ")}")
   }

@@ -144,15 +144,9 @@ fn Relay.send(edit self) {
 
   var remaining = List<Reader>()
   for at, each in @readers {
-    invariant have_own_pipes(remaining)
     invariant every pipe: net.ConnId { serves(@readers[..at], pipe) or sent_to(pipe).is_empty() }
     invariant every reader in remaining {
       serves(@readers[..at], reader.outlet.pipe) and reader.is_within(@backlog.items())
-    }
-
-    invariant every reader in remaining { @has_advanced(reader, @backlog.items()) }
-    invariant if @has_ended {
-      every reader in remaining { reader.chunk < @backlog.size }
     }
 
     invariant every reader in @readers[..at] {

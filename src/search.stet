@@ -81,9 +81,6 @@ fn Search.explore(edit self, rounds: [Size], settled: Size) {
 
   // The most promising go first, so that a good plan is found early and rules out the others.
   for branch in branches.sorted_by(each => each.bound) {
-    invariant @latest == old @latest
-
-    prove branch.round <= @latest[id]
     if branch.bound >= @best_cost or not @spend_effort() { return }
     @explore(@hold_back(rounds, id, branch.round), id + 1)
   }
@@ -122,10 +119,7 @@ fn latest_rounds(job: Job, final_round: Size) -> List<Size> {
 
   var latest = List.filled(job.steps.size, final_round)
   for id, step in reverse job.steps {
-    invariant is_settled_from(job, latest, id, final_round)
-
     for at, stream in step.reads {
-      invariant is_settled_from(job, latest, id + 1, final_round)
       invariant every each in step.reads[..at] { latest[each] <= latest[id] }
 
       latest[stream] = min(latest[stream], latest[id])

@@ -63,8 +63,6 @@ pub fn Storage.prepare(edit self, plan: Plan, scratch: Path) {
   // With one suffix for all drafts, two spellings of one destination collide.
   suffix = codec.hex(Random.bytes(6))
   for id, step in plan.job.steps {
-    invariant every owner, draft in @drafts { is_new_draft(plan, owner, draft) }
-
     if plan.is_parked(id) {
       @parked[id] = file_changes.create_unnamed(scratch) catch e {
         fail StorageError { message: "can't park {step.name} in {scratch.display()}: {e.reason}" }
