@@ -23,9 +23,10 @@ claim before Stdin.read(_) { job.Job.new returned _ }
 claim before process.Process.start(_, _, _, _) { job.Job.new returned _ }
 claim never uses Stdin except [Stdin.read]
 
-// Only the relay reads the upload, or writes to a pipe or a file.
+// Only the relay reads the upload, writes to a pipe or a file, or ends a command's input.
 claim never uses Stdin except [relay.relay]
 claim never uses Net.write except [relay.relay]
+claim never uses Net.close except [relay.relay]
 claim never uses io.File.write_at except [relay.relay]
 claim never uses relay.relay except [runner.carry]
 

@@ -168,6 +168,10 @@ pub fn Process.measure(self) -> Measurement {
 
 // Stops the commands and all that they started. Their inputs stay open until they're gone.
 pub fn stop_all(processes: Map<Size, Process>) {
+  claim every _, each in processes {
+    any exec.stop(asked, _, _) returned _ { identical(asked.id(), each.child.id()) }
+  }
+
   children = processes.map((_, process) => process.child.id())
   _ = tasks.uncanceled(forever, () => {
     tasks.map(children, child => exec.stop(child, :term, stop_grace))

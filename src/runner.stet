@@ -19,6 +19,15 @@ data Flow { stream: Size, outlets: List<Outlet> }
 
 // Fills the drafts in `storage`, and returns the measurements in the order that they were taken.
 pub fn run(plan: Plan, edit storage: Storage) -> List<Measurement> {
+  // Each round runs once, in order.
+  claim before run_round(given, round, _, _) {
+    identical(given, plan) and round == run_round.calls.size
+  }
+
+  claim if succeeds {
+    every each in plan.rounds { each < run_round.calls.size }
+  }
+
   // Whenever a command starts, it's a step's, and is given the measurements that the step needs.
   claim before Process.start(name, line, _, given) {
     any step in plan.job.steps {
@@ -45,7 +54,8 @@ pub fn run(plan: Plan, edit storage: Storage) -> List<Measurement> {
   claim before Storage.release(_, _, _) { is_usage_recorded() }
   claim if succeeds { is_usage_recorded() }
 
-  // Even if it fails, it leaves no command running, so the caller can delete the parked streams.
+  // Even if it fails, each command has exited or been through `stop_all` by the time that the
+  // caller deletes the parked streams.
   claim not is_any_left_running()
 
   var measurements = Measurements()
@@ -108,7 +118,15 @@ fn run_round(plan: Plan, round: Size, storage: Storage, edit measurements: Measu
     fail e
   }
 
-  prove every _, running in processes { running.has_succeeded() }
+  // A command has been waited for either by its measurement or by its stream's flow.
+  prove every id, running in processes {
+    if plan.job.steps[id].output is :measurement { measures.has(id) and running.has_succeeded() }
+  }
+
+  prove every id, running in processes {
+    if plan.job.steps[id].output is :stream { id > 0 and running.has_succeeded() }
+  }
+
   prove every at, id in measures {
     id < plan.job.steps.size and is_measured_by(plan.job.steps[id], taken[at])
   }
