@@ -47,14 +47,37 @@ It exits with 0 once all is delivered, 1 if the run failed, 2 if it refused befo
 
 ## What's proved, and what's tested
 
-Proved:
-- In every plan, a step's round is after those of its measurements, and not before those of its streams.
-- No command starts until each measurement that it needs has been taken, and taking one only succeeds after a command has exited with 0. That it's the right command, and that its value reaches the variable, is only tested.
-- Parked streams are only released after a round has succeeded, and that keeps every one that a later round reads. That a round waits for all of its commands, or stops them if it fails, is only tested.
-- The upload isn't read, and no command starts, until the steps are in an order with no circle. The sort only reports a circle that really is one. Turning the arguments' names into steps is only tested.
-- Nothing is delivered if a round has failed.
+The numbers are those of the rules in NOTES.md. The proofs are about the calls that this program makes and the answers that it gets. They trust the system's pipes, files and processes, and don't limit what your commands do.
 
-Only tested:
-- That a plan has the fewest rounds and parks the least, against trying every plan for small jobs.
-- That each step gets the right bytes and the reported peak is right, against a model on random plans with real commands.
-- Branches that meet again, signals, a full or failing disk, and memory use on an hour of audio.
+**The job is the one that you described.**
+- Proved: each option goes to the step before it. The job that runs has the upload and just those steps, each with its own command and destination, and with the streams and measurements that it named.
+- Only tested: parsing the arguments into options, refusing a misplaced or repeated one, and the size estimates.
+
+**1. Measurements come first.**
+- Proved: whenever a command starts, its variables are set from just the measurements that its step needs. Each is the whole output of the command of the step with that name, without the space around it, and that command has exited with 0.
+- Only tested: that empty, overlong or binary output fails the step, and that other output doesn't.
+
+**2. A parked stream outlasts its readers.**
+- Proved: during a run, a parked stream is only released once every step that reads it has exited with 0, and nothing else closes it or cuts it short. If the run fails, each command that hadn't succeeded is stopped before the streams go.
+- Only tested: that stopping a command also ends what it started.
+
+**3. A circle is refused.**
+- Proved: steps that wait for each other in a circle are always refused, and then the upload isn't read and no command starts. Steps with no circle are accepted unless they have one of the mistakes in src/job_rules.stet, or an estimate that would come to 8 EiB if every step had it.
+- Only tested: which names are well formed, and the messages.
+
+**4. Each step is offered all of each stream.**
+- Proved: each round runs once, and relays each of its streams once, the upload included. Each of a step's pipes is given to a relay of the stream that it reads there. A relay sends each reader the stream in order, with nothing skipped or repeated, however the writes are split and whatever the other readers do. It only closes a pipe once the reader has had it all or has stopped reading. It writes all of the stream to its file, if it has one, and later rounds read that file.
+- Checked on every call: that no relay is given the same pipe twice.
+- Only tested: that the pipes reach the command as the right descriptors, that no pipe is given to a second relay, that branches which meet again never jam, and memory use on an hour of audio.
+
+**5. Streams are only parked for measurements.**
+- Proved, even if the search is cut short: a plan has the fewest rounds possible. A stream is parked only if a later round reads it and it isn't delivered, and each round after the first has a step that needs a measurement from the round before.
+- Only tested: that a waiting step is joined to the parked stream by streams, on random jobs, and that a plan parks the least, against trying every plan for small jobs.
+
+**6. A failed step delivers nothing.**
+- Proved: no file is renamed until every step's command has exited with 0, and then only a draft, onto its own step's destination. The program has no other way to change or remove an earlier file.
+- Only tested, with three destinations under disk faults, signals, kills and power cuts: that each has its earlier contents or all of the new, that exit code 0 means all are durable, and that a delivery which fails partway names just the files that it replaced.
+
+**7. The reported peak is real.**
+- Proved: after each round, and before anything is released, every parked stream and draft is counted once, at the length that the system gives. The report is handed the largest sums.
+- Only tested: that those are the true peaks, and are printed rightly. They're compared with the lengths in /proc on random plans with real commands, and with the smallest simulated disk that a run fits on.
