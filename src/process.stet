@@ -101,7 +101,7 @@ pub spec fn Process.has_succeeded(self) -> Bool {
 
 // The stream only ends once the command has succeeded, so no reader takes a part for the whole.
 pub fn Process.receive(self) -> Arrival {
-  claim if result is :end { @has_succeeded() }
+  claim if result is :end { Net.read returned :closed and @has_succeeded() }
 
   // What it returns is what one read of the command's output gave, and it drops no bytes.
   claim Net.read.calls.size == 1
@@ -142,7 +142,9 @@ spec fn received_output() -> [u8] {
 pub fn Process.measure(self) -> Measurement {
   claim if succeeds { @has_succeeded() and result.name == @name }
   claim before Process.receive(asked) { identical(asked, self) }
-  claim if succeeds { result.value.bytes == received_output().trim() }
+  claim if succeeds {
+    Process.receive returned :end and result.value.bytes == received_output().trim()
+  }
 
   var output = List<u8>()
   loop {
