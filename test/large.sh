@@ -12,6 +12,14 @@ start() {
   sh -c 'echo $$ > pid; exec "$@"' sh "$PROGRAM" "$@" < feed > out &
 }
 
+# A last step measures `memory` with this command, and the function waits for the run and checks it.
+memory='awk "/VmHWM/ { print \$2 }" /proc/$(cat pid)/status'
+expect_little_memory() {
+  wait $!
+  kilobytes=$(sed -n 's/measured memory: //p' out)
+  [ "$kilobytes" -lt 100000 ] || die "it took $kilobytes kB of memory"
+}
+
 # Each step lists the sizes of the parked files once it has read its input. The upload has to last
 # through round 3, and be gone in round 4.
 parked='cat > /dev/null; echo sizes $(find /proc/$(cat pid)/fd -lname "$TMPDIR/*" -exec stat -Lc %s {} +)'
@@ -30,12 +38,17 @@ start 635040000 --measure slow --reads upload --run 'sleep 2; wc -c' \
   --step left --reads upload --run cat --step right --reads upload --run cat \
   --measure same --reads left --reads right --run 'cmp - /dev/fd/3 && echo yes' \
   --measure again --reads upload --needs slow --needs same --run 'wc -c' \
-  --measure memory --needs again --run 'awk "/VmHWM/ { print \$2 }" /proc/$(cat pid)/status'
-wait $!
+  --measure memory --needs again --run "$memory"
+expect_little_memory
 expect_text out 'measured again: 635040000'
 expect_text out 'peak disk use: 635040000 bytes'
-kilobytes=$(sed -n 's/measured memory: //p' out)
-[ "$kilobytes" -lt 100000 ] || die "it took $kilobytes kB of memory"
+
+# Two mixers read the same branches in step, and one is slow to start. The other waits for it.
+start 635040000 --step left --reads upload --run cat --step right --reads upload --run cat \
+  --measure slow --reads left --reads right --run 'sleep 3; cmp - /dev/fd/3 && echo yes' \
+  --measure quick --reads left --reads right --run 'cmp - /dev/fd/3 && echo yes' \
+  --measure memory --needs slow --needs quick --run "$memory"
+expect_little_memory
 
 # A plan of 3,000 steps, with far too many choices to try them all.
 timeout 60 "$PROGRAM" --dry-run --measure m --reads upload --run x $(for i in $(seq 1000); do
