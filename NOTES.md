@@ -3,7 +3,7 @@
 ## Open questions
 - **May a command run twice, to save disk?** The spec doesn't say, and a command may have side effects, so each runs once. A host who would rather decode twice than park the decoded audio declares two decoding steps.
 - **How would a broken upload be told from a whole one?** A pipe looks finished even if its writer died, and the host only gives an estimate of the size. So the upload is taken as it comes. A host who knows its size or checksum can add a measuring step that fails on a mismatch.
-- **Where should a stream wait when its branches meet again?** A step may read all of one branch before it touches another, which would jam the pipes. The spec keeps the disk for steps that await a measurement, so after a quarter of a second at a standstill, the waiting branch is held in memory. That can be the whole stream. Branches that are read in step, as a mixer reads them, take little.
+- **Where should a stream wait when its branches meet again?** A step may read all of one branch before it touches another, which would jam the pipes. The spec keeps the disk for steps that await a measurement, so after a quarter of a second at a standstill, the waiting branch is held in memory. That can be the whole stream. Branches that are read in step, as a mixer reads them, take little, even if a step pauses. But a step that pauses while one of its branches has nothing to give can't be told from one that's waiting for it.
 
 ## Rules that must always hold
 1. No step starts before the measurements that it needs have come from commands that succeeded.

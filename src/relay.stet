@@ -5,15 +5,16 @@ import exec
 import io
 import net
 import tasks
+import ./jams { Jams, Readers }
 import ./process { Arrival, Interrupted, Process, StepFailed }
 
 // `file` is a stream that was made in an earlier round.
 pub type Source = upload | command(read Process) | file(read io.File)
 
-// The pipe to one reader. `is_in_loop` says that it may be part of a jam (see loops.stet).
-pub data Outlet { pipe: net.ConnId, is_in_loop: Bool }
+// The pipe to one reader, and that reader's step.
+pub data Outlet { pipe: net.ConnId, step: Size }
 
-// How long a loop may stand still before more of its stream is held in memory.
+// How long a jam may stand still before more of its stream is held in memory.
 const patience = 250ms
 const first_allowance = 1 << 20
 
@@ -38,7 +39,7 @@ type Reader { outlet: Outlet, chunk: Size = 0, offset: Size = 0 }
 // Returns once the source has ended, and each reader has been sent all of it or has stopped
 // reading. The source is read to its end even then, so that its writer isn't cut off. A failure
 // leaves the readers' pipes open.
-pub fn relay(source: Source, file: read io.File?, outlets: [Outlet]) {
+pub fn relay(stream: Size, source: Source, file: read io.File?, outlets: [Outlet]) {
   require every j in 0..outlets.size {
     every i in 0..j { outlets[i].pipe != outlets[j].pipe }
   }
@@ -98,9 +99,12 @@ pub fn relay(source: Source, file: read io.File?, outlets: [Outlet]) {
     if not tasks.yield_now() { fail Interrupted {} }
     state.send()
     prove every outlet in outlets { sent_to(outlet.pipe).is_prefix_of(received()) }
+
+    // Each reader of a file has a relay of its own, so none waits for another.
+    if source is not :file(_) { Jams.record(stream, state.waiting_readers()) }
     if state.has_ended and state.readers.is_empty() { return }
 
-    match state.wait(source) else continue {
+    match state.wait(stream, source) else continue {
       :bytes(bytes) => {
         if file is some(kept) { kept.write_at(state.position, bytes) }
         state.add(bytes)
@@ -235,15 +239,15 @@ fn write(pipe: net.ConnId, bytes: [u8]) -> Written {
 
 fn Relay.is_behind(self, reader: Reader) -> Bool { reader.chunk < @backlog.size }
 
-// Whether the readers that are behind may be waiting for one that has run dry.
-fn Relay.may_be_jammed(self) -> Bool {
-  not @has_ended
-    and @readers.all(reader => reader.outlet.is_in_loop or not @is_behind(reader))
-    and @readers.any(reader => reader.outlet.is_in_loop and not @is_behind(reader))
+fn Relay.waiting_readers(self) -> Readers {
+  Readers {
+    full: @readers.filter(reader => @is_behind(reader)).map(reader => reader.outlet.step),
+    dry: @readers.filter(reader => not @is_behind(reader)).map(reader => reader.outlet.step),
+  }
 }
 
 // Waits for the source, or for room in a full pipe. Returns none if the source wasn't asked.
-fn Relay.wait(edit self, source: Source) -> Arrival? {
+fn Relay.wait(edit self, stream: Size, source: Source) -> Arrival? {
   // What the source gives is never lost, even if a pipe wins the race.
   claim received() == process.bytes_in(result)
 
@@ -251,11 +255,12 @@ fn Relay.wait(edit self, source: Source) -> Arrival? {
   full = @readers.filter(reader => @is_behind(reader)).map(reader => reader.outlet.pipe)
   if full.is_empty() { return receive(source, position) }
 
-  if not @may_be_jammed() {
+  // Only a reader that has run dry can be waiting for more of the stream.
+  if @has_ended or full.size == @readers.size {
     _ = wait_for_room(full)
   } else if @backlog_bytes < @allowance {
     return tasks.race(() => receive(source, position), () => wait_for_room(full)).0
-  } else if not tasks.limit_waits(patience, () => wait_for_room(full)) {
+  } else if not tasks.limit_waits(patience, () => wait_for_room(full)) and Jams.is_jammed(stream) {
     @allowance = max(@backlog_bytes * 2, first_allowance)
   }
 

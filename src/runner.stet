@@ -3,8 +3,8 @@ part runner_rules
 
 import io
 import tasks
+import ./jams { Jams, Pipes }
 import ./job { Step }
-import ./loops
 import ./plan { Plan }
 import ./process { Measurement, Process, StepFailed }
 import ./relay { Outlet, relay }
@@ -164,7 +164,9 @@ fn carry_all(plan: Plan, round: Size, flows: [Flow], processes: Processes, stora
 
   claim if succeeds { carry.calls.size == flows.size }
 
-  _ = tasks.map(flows, flow => carry(plan, round, flow, processes, storage))
+  with Jams = Pipes.new() {
+    _ = tasks.map(flows, flow => carry(plan, round, flow, processes, storage))
+  }
 }
 
 fn start_round(plan: Plan, round: Size, measurements: Measurements, edit processes: Processes) {
@@ -231,7 +233,6 @@ fn flows_in(plan: Plan, round: Size, processes: Processes) -> List<Flow> {
     }
   }
 
-  looped = loops.steps_in_loops(plan, round)
   var live = Map<Size, Flow>(), replayed = List<Flow>()
   ids = plan.steps_in(round)
   for done, id in ids {
@@ -252,8 +253,7 @@ fn flows_in(plan: Plan, round: Size, processes: Processes) -> List<Flow> {
       }
 
       prove if plan.rounds[stream] == round { ids[..done].has(stream) and live.has(stream) }
-      pipe = processes[id].inputs[at].id()
-      outlet = Outlet { pipe, is_in_loop: looped.has(id) and looped.has(stream) }
+      outlet = Outlet { pipe: processes[id].inputs[at].id(), step: id }
       if edit live.get(stream) is some(flow) {
         flow.outlets.push(outlet)
       } else {
@@ -272,8 +272,9 @@ fn carry(plan: Plan, round: Size, flow: Flow, processes: Processes, storage: Sto
   }
 
   // A stream comes from its own step and goes to its own file, which is where later rounds read it.
-  claim before relay(source, file, outlets) {
-    identical(outlets, flow.outlets)
+  claim before relay(stream, source, file, outlets) {
+    stream == flow.stream
+      and identical(outlets, flow.outlets)
       and plan.job.steps.get(flow.stream) is some(maker)
       and match source {
         :file(kept) => plan.rounds[flow.stream] < round
@@ -295,11 +296,11 @@ fn carry(plan: Plan, round: Size, flow: Flow, processes: Processes, storage: Sto
   {
     if plan.rounds[id] < round {
       file = storage.file(id) else panic("a stream is kept until its last round")
-      relay(:file(file), none, flow.outlets)
+      relay(id, :file(file), none, flow.outlets)
     } else if step.source is :upload {
-      relay(:upload, storage.file(id), flow.outlets)
+      relay(id, :upload, storage.file(id), flow.outlets)
     } else {
-      relay(:command(processes[id]), storage.file(id), flow.outlets)
+      relay(id, :command(processes[id]), storage.file(id), flow.outlets)
     }
   } catch io.Error(e) {
     fail StepFailed { message: "can't write {step.name} to disk: {e.reason}" }
