@@ -50,6 +50,14 @@ start 635040000 --step left --reads upload --run cat --step right --reads upload
   --measure memory --needs slow --needs quick --run "$memory"
 expect_little_memory
 
+# A step adds a trailer that only comes at the end, and the encoder after it is slow to start.
+start 635040000 --step trailer --reads upload --run 'wc -c' \
+  --step joined --reads upload --reads trailer --run 'cat - /dev/fd/3' \
+  --measure encoded --reads joined --run 'sleep 4; wc -c' \
+  --measure memory --needs encoded --run "$memory"
+expect_little_memory
+expect_text out 'measured encoded: 635040010'
+
 # A plan of 3,000 steps, with far too many choices to try them all.
 timeout 60 "$PROGRAM" --dry-run --measure m --reads upload --run x $(for i in $(seq 1000); do
   echo "--step a$i --reads upload --size 1K --run x --step b$i --reads a$i --size 2K --run x"
