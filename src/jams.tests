@@ -36,33 +36,36 @@ test "a jam waits its turn while a slow step holds up the same stream" {
   expect jammed([full(0, 1), dry(0, 1), full(0, 2)]) == []
 }
 
-// The steps that can never go on, if each waits for every dry input and every full output.
-fn stuck_steps(pipes: [Pipe]) -> Set<Size> {
-  var stuck = Set.of(List.filled_by(step_count, step => Size(step)))
-  for _ in 0..step_count {
-    waiting = pipes.filter_map(pipe => {
-      (waiter, awaited) = if pipe.is_full {
-        (pipe.writer, pipe.reader)
-      } else {
-        (pipe.reader, pipe.writer)
-      }
-
-      if stuck.has(awaited) { some(waiter) } else { none }
-    })
-
-    stuck = Set.of(waiting)
-  }
-
-  stuck
+fn Pipe.waiter(self) -> Size {
+  if @is_full { @writer } else { @reader }
 }
 
-test "only stuck streams are jammed, and if every step is stuck, one that can flow is" (seed: Int) {
+fn Pipe.awaited(self) -> Size {
+  if @is_full { @reader } else { @writer }
+}
+
+fn random_pipes(seed: Int) -> List<Pipe> {
   var rng = random.new(seed), pipes = List<Pipe>()
   for _ in 0..rng.below(12) {
     reader = Size(1 + rng.below(step_count - 1))
     pipes.push(Pipe { writer: Size(rng.below(reader)), reader, is_full: rng.below(2) == 0 })
   }
 
+  pipes
+}
+
+// The steps that can never go on, if each waits for every dry input and every full output.
+fn stuck_steps(pipes: [Pipe]) -> Set<Size> {
+  var stuck = Set.of(List.filled_by(step_count, step => Size(step)))
+  for _ in 0..step_count {
+    stuck = Set.of(pipes.filter(pipe => stuck.has(pipe.awaited())).map(pipe => pipe.waiter()))
+  }
+
+  stuck
+}
+
+test "only stuck streams are jammed, and if every step is stuck, one that can flow is" (seed: Int) {
+  pipes = random_pipes(seed)
   stuck = stuck_steps(pipes)
   expect jammed(pipes).all(stream => stuck.has(stream))
 
@@ -71,4 +74,21 @@ test "only stuck streams are jammed, and if every step is stuck, one that can fl
   left = pipes.filter(pipe => stuck.has(pipe.writer) and stuck.has(pipe.reader))
   expect stuck.is_empty()
     or jammed(left).any(stream => left.all(pipe => pipe.reader != stream or pipe.is_full))
+}
+
+// The steps that may go on by themselves, if each needs just one of the pipes that it waits on.
+fn hopeful_steps(pipes: [Pipe]) -> Set<Size> {
+  var hopeful = Set.of(List.filled_by(step_count, step => Size(step)))
+  hopeful.retain(step => pipes.all(pipe => pipe.waiter() != step))
+  for _ in 0..step_count {
+    hopeful.extend(pipes.filter(pipe => hopeful.has(pipe.awaited())).map(pipe => pipe.waiter()))
+  }
+
+  hopeful
+}
+
+test "no stream is jammed while a step that's at work may yet free it" (seed: Int) {
+  pipes = random_pipes(seed)
+  hopeful = hopeful_steps(pipes)
+  expect jammed(pipes).all(stream => not hopeful.has(stream))
 }
