@@ -58,6 +58,15 @@ start 635040000 --step trailer --reads upload --run 'wc -c' \
 expect_little_memory
 expect_text out 'measured encoded: 635040010'
 
+# A jam holds all of a stream of 5 MB, which is written a line at a time.
+drip='import os, time
+for _ in range(50000): os.write(1, b"x" * 99 + b"\n"); time.sleep(0.00002)'
+start 0 --step lines --reads upload --run "python3 -c '$drip'" \
+  --measure twice --reads lines --reads lines --run 'cat - /dev/fd/3 | wc -l' \
+  --measure memory --needs twice --run "$memory"
+expect_little_memory
+expect_text out 'measured twice: 100000'
+
 # A plan of 3,000 steps, with far too many choices to try them all.
 timeout 60 "$PROGRAM" --dry-run --measure m --reads upload --run x $(for i in $(seq 1000); do
   echo "--step a$i --reads upload --size 1K --run x --step b$i --reads a$i --size 2K --run x"
