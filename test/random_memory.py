@@ -45,5 +45,24 @@ def check_pauses(seed):
     assert taken < 24 * MEGABYTE, f"seed {seed} took {taken} bytes: {steps}"
 
 
+def check_small_writes(seed):
+    """A jam takes about as much memory as the stream that it holds, however that was written."""
+    rng = random.Random(seed)
+    size, count = int(2 ** rng.uniform(0, 12)), 15_000
+    loop = f"for _ in range({count}): os.write(1, bytes({size})); time.sleep(0.00002)"
+    writer = f"python3 -c 'import os, time\n{loop}'"
+    held = rng.choice(["upload", "copied", "written"])
+    steps = [
+        ["--step", "copied", "--reads", "upload", "--run", "cat", "--deliver", "copied"],
+        ["--step", "written", "--run", writer, "--deliver", "written"],
+        ["--measure", "twice", "--reads", held, "--reads", held, "--run", "cat - /dev/fd/3 | wc -c"],
+    ]
+
+    taken = peak_memory(steps, writer)
+    assert taken < 12 * MEGABYTE + 2 * size * count, f"seed {seed} took {taken} bytes for {size * count}"
+
+
+seeds = int(sys.argv[1]) if len(sys.argv) > 1 else 24
 with ThreadPoolExecutor(8) as pool:
-    list(pool.map(check_pauses, range(int(sys.argv[1]) if len(sys.argv) > 1 else 24)))
+    list(pool.map(check_pauses, range(seeds)))
+    list(pool.map(check_small_writes, range(seeds // 2)))
