@@ -121,6 +121,8 @@ fn Relay.add(edit self, take bytes: List<u8>) {
     reader.owed(@backlog.items()) == reader.owed((old @backlog).items()) + old bytes
   }
 
+  // A short read leaves most of its buffer empty, and the allowance only counts the bytes.
+  bytes.shrink_to_fit()
   @position += bytes.size
   @backlog_bytes += bytes.size
   @backlog.push_back(bytes)
