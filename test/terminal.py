@@ -1,5 +1,6 @@
 #!/usr/bin/env python3
 """Runs the program at a terminal, with commands that use it."""
+import itertools
 import os
 import pty
 import signal
@@ -27,3 +28,16 @@ code, printed = run(["--step", "signed", "--reads", "upload", "--deliver", "sign
                      "--run", "echo Passphrase: > /dev/tty; read secret < /dev/tty; cat"])
 assert code == 1 and "signed needs the terminal" in printed, (code, printed)
 assert not any(name.startswith("signed") for name in os.listdir())
+
+# However and whenever a step needs the terminal, the run ends and says which step it was.
+uses = ["read line < /dev/tty", "stty -echo < /dev/tty", "head -n 1 /dev/tty | cat"]
+moments = ["", "echo 1; exec >&-;"]
+kinds = [["--measure", "asks"], ["--step", "asks", "--deliver", "asks"]]
+for use, moment, kind in itertools.product(uses, moments, kinds):
+    code, printed = run([*kind, "--reads", "upload", "--run", moment + use])
+    assert code == 1 and "asks needs the terminal" in printed, (kind, moment + use, code, printed)
+
+# A step may print there, and may be paused for a while.
+for use in ["echo working >&2", "echo working > /dev/tty", "(sleep 1; kill -CONT $$) & kill -STOP $$"]:
+    code, printed = run(["--measure", "fine", "--reads", "upload", "--run", use + "; echo 1"])
+    assert code == 0 and "measured fine: 1" in printed, (use, code, printed)
