@@ -24,6 +24,7 @@
 - A command may stop reading early. Its source is still read to the end, so every stream has to end.
 - A command's input only ends once the command that wrote it has succeeded, unless this program is killed outright.
 - A command fails if something that it started is still running a second after it exits.
+- A command can print to the terminal. If the system stops it for wanting more, as for a password, its step fails.
 - A measurement is the command's output without the space around it. The step fails if that's empty, isn't text, or won't fit in an environment variable (128 KiB).
 - A failed step, SIGINT, SIGTERM or SIGHUP stops the running commands with SIGTERM, and SIGKILL two seconds later.
 - A signal doesn't stop a delivery that has begun. One that comes afterward, while the report is being printed, ends the program with every file delivered.

@@ -90,8 +90,18 @@ pub fn Process.start(name: Str, line: Str, input_count: Size, given: [Measuremen
     :failed(cause) => fail failure(name, "couldn't start: {cause}")
   }
 
+  // Both `watch` and `receive` wait for it, so neither may take its exit away from the other.
+  Exec.defer_reaping(child, true)
   output = Exec.stream(child, :output) else panic("the output is a pipe")
   Process { name, child, output, inputs }
+}
+
+// Returns once the command has ended. It runs in the background, so if it asks for something at the
+// terminal, the system stops it for good. A deferred child reports no other kind of stop.
+pub fn Process.watch(self) {
+  if Exec.wait(@child) is :stopped(_) {
+    fail failure(@name, "needs the terminal, which a step can only print to")
+  }
 }
 
 // Whether this process's own command has been seen to exit with 0.

@@ -106,12 +106,13 @@ fn run_round(plan: Plan, round: Size, storage: Storage, edit measurements: Measu
 
   var processes = Processes()
   measures = plan.steps_in(round).filter(id => plan.job.steps[id].output is :measurement)
-  (taken, _) = {
+  (taken, _, _) = {
     start_round(plan, round, measurements, edit processes)
     flows = flows_in(plan, round, processes)
     tasks.all(
       () => measure_all(measures, processes),
       () => carry_all(plan, round, flows, processes, storage),
+      () => tasks.map(processes.keys(), id => processes[id].watch()),
     )
   } catch e {
     process.stop_all(processes)
