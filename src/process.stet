@@ -39,9 +39,11 @@ pub spec fn bytes_in(arrival: Arrival?) -> [u8] {
 fn failure(name: Str, reason: Str) -> StepFailed { StepFailed { message: "{name} {reason}" } }
 
 spec fn sets_variables(options: exec.Start, given: [Measurement]) -> Bool {
-  options.settings.size == given.size and every at, variable in options.settings {
-    variable.name == given[at].name and variable.value == given[at].value
-  }
+  options.env.is_empty()
+    and options.settings.size == given.size
+    and every at, variable in options.settings {
+      variable.name == given[at].name and variable.value == given[at].value
+    }
 }
 
 // The first input is the command's standard input, and the rest are descriptors 3, 4 and so on.
@@ -51,6 +53,11 @@ pub fn Process.start(name: Str, line: Str, input_count: Size, given: [Measuremen
   claim before exec.start(command, options) {
     identical(command, exec.any_program("/bin/sh", ["-c", "--", line]))
       and sets_variables(options, given)
+  }
+
+  // It can't take bytes from the upload's pipe, and its messages stay out of its output.
+  claim before exec.start(_, options) {
+    options.input is :conn(_) | :discard and options.error is :inherit
   }
 
   claim if succeeds {
