@@ -66,7 +66,7 @@ The numbers are those of the rules in NOTES.md. The proofs are about the calls t
 - Only tested: which names are well formed, and the messages.
 
 **4. Each step is offered all of each stream.**
-- Proved: each round runs once, and relays each of its streams once, the upload included, whose own pipe is never a command's input. Each of a step's pipes is given to a relay of the stream that it reads there. A relay sends each reader the stream in order, with nothing skipped or repeated, however the writes are split and whatever the other readers do. It only closes a pipe once the reader has had it all or has stopped reading. It writes all of the stream to its file, if it has one, and later rounds read that file.
+- Proved: each round runs once, and relays each of its streams once, the upload included, whose own pipe is never a command's input. Each of a step's pipes is given to a relay of the stream that it reads there. A relay sends each reader the stream in order, with nothing skipped or repeated, however the writes are split and whatever the other readers do. It only closes a pipe once the reader has had it all or has stopped reading. It writes all of the stream to that stream's own file, if it's parked or delivered, and later rounds read that file.
 - Checked on every call: that no relay is given the same pipe twice.
 - Only tested: that the pipes reach the command as the right descriptors, that no pipe is given to a second relay, that branches which meet again never jam, and memory use on an hour of audio.
 

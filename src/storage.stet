@@ -82,6 +82,13 @@ pub fn Storage.prepare(edit self, plan: Plan, scratch: Path) {
 
 // Where a step's stream is kept, if it's parked or delivered.
 pub fn Storage.file(self, id: Size) -> read io.File? {
+  // It's the step's own, so a stream is never left unwritten or written to another's file.
+  claim (result is none) == not (@drafts.has(id) or @parked.has(id))
+  claim if result is some(file) {
+    (@drafts.get(id) is some(draft) and identical(file, draft.file))
+      or (@parked.get(id) is some(parked) and identical(file, parked))
+  }
+
   if @drafts.get(id) is some(draft) { return draft.file }
   @parked.get(id)
 }
