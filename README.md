@@ -50,7 +50,7 @@ It exits with 0 once all is delivered, 1 if the run failed, 2 if it refused befo
 The numbers are those of the rules in NOTES.md. The proofs are about the calls that this program makes and the answers that it gets. They trust the system's pipes, files and processes, and don't limit what your commands do.
 
 **The job is the one that you described.**
-- Proved: each option goes to the step before it. The job that runs has the upload and just those steps, each with its own command and destination, and with the streams and measurements that it named.
+- Proved: each option goes to the step before it, and no step gets an input or a destination that its options didn't name. The job that runs has the upload and just those steps, each with its own command and destination, and with the streams and measurements that it named.
 - Only tested: parsing the arguments into options, refusing a misplaced or repeated one, and the size estimates.
 
 **1. Measurements come first.**

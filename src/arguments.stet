@@ -93,12 +93,37 @@ spec fn has_options(declarations: [Declaration], options: [StepOption]) -> Bool 
     and every number, each in declarations { each.reads == reads_of(options, number) }
 }
 
+// Whether each measurement and destination comes from one of that step's own options.
+spec fn has_no_extras(declarations: [Declaration], options: [StepOption]) -> Bool {
+  every number, each in declarations {
+    every name in each.needs {
+      any at, option in options {
+        is_for_step(options, at, number) and option is :needs(given) and given == name
+      }
+    }
+      and if each.destination is some(path) {
+        any at, option in options {
+          is_for_step(options, at, number)
+            and option is :deliver(file)
+            and identical(path, file.path())
+        }
+      }
+  }
+}
+
+spec fn is_for_step(options: [StepOption], at: Int, number: Int) -> Bool {
+  0 <= at < options.size and steps_begun(options[..=at]) == number + 1
+}
+
 fn declarations_in(options: [StepOption]) -> List<Declaration> {
-  claim if succeeds { has_options(result, options) }
+  claim if succeeds {
+    has_options(result, options) and has_no_extras(result, options)
+  }
 
   var declarations = List<Declaration>()
   for at, option in options {
     invariant has_options(declarations, options[..at])
+    invariant has_no_extras(declarations, options)
 
     if option is :step(name) { declarations.push(begin(name, :stream)) }
     if option is :measure(name) { declarations.push(begin(name, :measurement)) }
