@@ -62,7 +62,7 @@ The numbers are those of the rules in NOTES.md. The proofs are about the calls t
 - Only tested: that stopping a command also ends what it started.
 
 **3. A circle is refused.**
-- Proved: steps that wait for each other in a circle are always refused, and then the upload isn't read and no command starts. Steps with no circle are accepted unless they have one of the mistakes in src/job_rules.stet, or an estimate that would come to 8 EiB if every step had it.
+- Proved: steps that wait for each other in a circle are always refused, and then the upload isn't read and no command starts. Steps with no circle are accepted unless they have one of the mistakes in src/job_rules.stet, or an estimate that would come to 8 EiB if every step had it. Exit code 2 always means that none of the upload was read.
 - Only tested: which names are well formed, and the messages.
 
 **4. Each step is offered all of each stream.**

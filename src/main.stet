@@ -99,6 +99,8 @@ fn print(text: Str) -> u8 {
 fn carry_out(plan: Plan, scratch: Path, edit storage: Storage) -> Text {
   proved require storage.has_no_files()
 
+  claim if fails Stopped(stopped) and stopped.exit_code == refused { Stdin.read never called }
+
   // The peak in the report is the one that the run recorded.
   claim before report.describe_run(_, _, peak) {
     any runner.run(_, used) returned _ { peak == used.peak }
@@ -143,6 +145,9 @@ fn run(choice: Choice, scratch: Path) -> u8 {
 }
 
 fn main() -> u8 {
+  // After exit code 2, the host can still give the same pipe to another run.
+  claim if result == 2 { Stdin.read never called }
+
   request = arguments.read_request() catch e {
     return match e {
       cli.Error(problem) => cli.report(problem)
