@@ -3,7 +3,11 @@
 ## Open questions
 - **May a command run twice, to save disk?** The spec doesn't say, and a command may have side effects, so each runs once. A host who would rather decode twice than park the decoded audio declares two decoding steps.
 - **How would a broken upload be told from a whole one?** A pipe looks finished even if its writer died, and the host only gives an estimate of the size. So the upload is taken as it comes. A host who knows its size or checksum can add a measuring step that fails on a mismatch.
-- **Where should a stream wait when its branches meet again?** A step may read all of one branch before it touches another, which would jam the pipes. The spec keeps the disk for steps that await a measurement, so after a quarter of a second at a standstill, the waiting branch is held in memory. That can be the whole stream. Branches that are read in step, as a mixer reads them, take little, even if a step pauses. But a step that pauses while one of its branches has nothing to give can't be told from one that's waiting for it.
+- **Where should a stream wait when its branches meet again?** A step may read all of one branch before it touches another, which would jam the pipes. The spec keeps the disk for steps that await a measurement, so after a quarter of a second at a standstill, the waiting branch is held in memory. That can be the whole stream. Branches that are read in step, as a mixer reads them, take little, even if a step pauses. But a step that pauses while one of its branches has nothing to give can't be told from one that's waiting for it, so that too can hold the whole stream. The alternative is to spill the branch to disk, against rule 5.
+- **Has a pipeline succeeded if only its last command has?** Today it has, as in the shell. So `gunzip | wc -l` gives a measurement of half a damaged upload, and the run goes on with it. Running lines with `pipefail` would stop that, but would also fail `sort | head -n 1`, and not every /bin/sh has it. A host who wants both commands checked declares two steps.
+- **Should a stream that nobody reads any more be cut off?** Today it's read to its end, to learn whether its command succeeded. So a step that loops background music forever keeps the run from ending. Cutting it off would mean accepting a command that didn't exit with 0.
+- **Should the finished files be kept if a rename fails?** Today the drafts that weren't delivered are removed, though the upload can't be had again. The alternative is to leave them, and name them in the message.
+- **Must a step be able to tell that this program was killed outright?** After SIGKILL, a step usually sees its input end just before it's killed too. Nothing is delivered, but a step that publishes by itself could publish a part. Preventing that takes a second process to hold the pipes open.
 
 ## Rules that must always hold
 1. No step starts before the measurements that it needs have come from commands that succeeded.
@@ -25,11 +29,11 @@
 - A command's input only ends once the command that wrote it has succeeded, unless this program is killed outright.
 - A command fails if something that it started is still running a second after it exits.
 - A command can print to the terminal. If the system stops it for wanting more, as for a password, its step fails.
-- A measurement is the command's output without the space around it. The step fails if that's empty, isn't text, or won't fit in an environment variable (128 KiB).
+- A measurement is the command's output without the space around it. The step fails if that's empty or isn't text, or if the whole output wouldn't fit in an environment variable (128 KiB).
 - A failed step, SIGINT, SIGTERM or SIGHUP stops the running commands with SIGTERM, and SIGKILL two seconds later.
 - A signal doesn't stop a delivery that has begun. One that comes afterward, while the report is being printed, ends the program with every file delivered.
 - A parked stream is a file with no name, so it doesn't show in the scratch folder and is never left behind. Its space is freed when the round of its last reader ends.
-- A delivered stream is never parked as well: later rounds read its draft, `FILE.<random>.part`. Only a kill or a crash leaves a draft behind.
+- A delivered stream is never parked as well: later rounds read its draft, `FILE.<random>.part`. Only a kill or a crash leaves a draft behind. A draft's name is 18 bytes longer than FILE, so on most disks a name of over 237 bytes is refused.
 - A scratch folder or a destination that can't be written, or two steps with one destination, is refused before the upload is read. A dry run doesn't check these.
 - Delivery renames the drafts one by one, replacing any file or symbolic link of that name. It then syncs their folders. If a rename or a sync fails, the message names every file that was replaced, though a power cut may still undo those.
 - Disk use is the sum of the files' lengths. It leaves out files that the commands make themselves.

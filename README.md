@@ -43,7 +43,7 @@ peak disk use: 44 bytes
 
 `--upload-size` estimates the upload (100M by default), and `--scratch FOLDER` says where to park ($TMPDIR or /tmp by default). "Peak disk use" counts the parked streams and the files to deliver together.
 
-It exits with 0 once all is delivered, 1 if the run failed, 2 if it refused before reading the upload, and 3 if it couldn't print its report. NOTES.md has the finer rules.
+It exits with 0 once all is delivered, 1 if the run failed, 2 if it refused before reading the upload, and 3 if it couldn't print its report. After SIGINT, SIGTERM or SIGHUP it cleans up, and ends by that signal. NOTES.md has the finer rules.
 
 ## What's proved, and what's tested
 
@@ -59,7 +59,7 @@ The numbers are those of the rules in NOTES.md. The proofs are about the calls t
 
 **2. A parked stream outlasts its readers.**
 - Proved: during a run, a parked stream is only released once every step that reads it has exited with 0, and nothing else closes it or cuts it short. If the run fails, each command that hadn't succeeded is stopped before the streams go.
-- Only tested: that stopping a command also ends what it started.
+- Only tested: that stopping a command also ends what it started, and that one which needs the terminal fails the run.
 
 **3. A circle is refused.**
 - Proved: steps that wait for each other in a circle are always refused, and then the upload isn't read and no command starts. Steps with no circle are accepted unless they have one of the mistakes in src/job_rules.stet, or an estimate that would come to 8 EiB if every step had it. Exit code 2 always means that none of the upload was read.
@@ -68,7 +68,7 @@ The numbers are those of the rules in NOTES.md. The proofs are about the calls t
 **4. Each step is offered all of each stream.**
 - Proved: each round runs once, and relays each of its streams once, the upload included, whose own pipe is never a command's input. Each of a step's pipes is given to a relay of the stream that it reads there. A relay sends each reader the stream in order, with nothing skipped or repeated, however the writes are split and whatever the other readers do. It only closes a pipe once the reader has had it all or has stopped reading. It writes all of the stream to that stream's own file, if it's parked or delivered, and later rounds read that file.
 - Checked on every call: that no relay is given the same pipe twice.
-- Only tested: that the pipes reach the command as the right descriptors, that no pipe is given to a second relay, that branches which meet again never jam, and memory use on an hour of audio.
+- Only tested: that the pipes reach the command as the right descriptors, that no pipe is given to a second relay, that branches which meet again never jam, and memory use, on an hour of audio and on random plans.
 
 **5. Streams are only parked for measurements.**
 - Proved, even if the search is cut short: a plan has the fewest rounds possible. A stream is parked only if a later round reads it and it isn't delivered, and each round after the first has a step that needs a measurement from the round before.
