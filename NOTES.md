@@ -4,7 +4,6 @@
 - **May a command run twice, to save disk?** The spec doesn't say, and a command may have side effects, so each runs once. A host who would rather decode twice than park the decoded audio declares two decoding steps.
 - **How would a broken upload be told from a whole one?** A pipe looks finished even if its writer died, and the host only gives an estimate of the size. So the upload is taken as it comes. A host who knows its size or checksum can add a measuring step that fails on a mismatch.
 - **Where should a stream wait when its branches meet again?** A step may read all of one branch before it touches another, which would jam the pipes. The spec keeps the disk for steps that await a measurement, so after a quarter of a second at a standstill, the waiting branch is held in memory. That can be the whole stream. Branches that are read in step, as a mixer reads them, take little, even if a step pauses. But a step that pauses while one of its branches has nothing to give can't be told from one that's waiting for it, so that too can hold the whole stream. The alternative is to spill the branch to disk, against rule 5.
-- **Has a pipeline succeeded if only its last command has?** Today it has, as in the shell. So `gunzip | wc -l` gives a measurement of half a damaged upload, and the run goes on with it. Running lines with `pipefail` would stop that, but would also fail `sort | head -n 1`, and not every /bin/sh has it. A host who wants both commands checked declares two steps.
 - **Should a stream that nobody reads any more be cut off?** Today it's read to its end, to learn whether its command succeeded. So a step that loops background music forever keeps the run from ending. Cutting it off would mean accepting a command that didn't exit with 0.
 - **Should the finished files be kept if a rename fails?** Today the drafts that weren't delivered are removed, though the upload can't be had again. The alternative is to leave them, and name them in the message.
 - **Must a step be able to tell that this program was killed outright?** After SIGKILL, a step usually sees its input end just before it's killed too. Nothing is delivered, but a step that publishes by itself could publish a part. Preventing that takes a second process to hold the pipes open.
@@ -17,6 +16,7 @@
 5. A stream is parked only because some step waits for a measurement.
 6. If a step fails, nothing is delivered and no earlier file is replaced.
 7. The peak disk use that's reported is what the run's files really held.
+8. Unless a line opts out, no measurement is used and nothing is delivered when any command of the pipeline that ends the line has failed.
 
 ## Other rules
 - Fewer rounds come first, then the smallest estimated peak of parked bytes, then the smallest total, and then earlier rounds.
@@ -25,7 +25,9 @@
 - The upload stays in its pipe until the round that the plan shows it in, which may not be the first.
 - A job is refused if no step reads the upload, or a stream is neither read nor delivered.
 - A step may read up to 64 streams, which is as many as a command can be handed.
-- A command may stop reading early. Its source is still read to the end, so every stream has to end.
+- Bash reads no startup file, and takes no functions or options from the environment, since those could turn `pipefail` off or print into a stream. The variables themselves still reach the commands.
+- When a line ends with 141, the message adds that a command may have been cut off, and names `set +o pipefail`.
+- A step may stop reading its input early. Its source is still read to the end, so every stream has to end.
 - A command's input only ends once the command that wrote it has succeeded, unless this program is killed outright.
 - A command fails if something that it started is still running a second after it exits.
 - A command can print to the terminal. If the system stops it for wanting more, as for a password, its step fails.

@@ -1,6 +1,6 @@
 # readonce
 
-Runs a podcast's processing on an upload that arrives once, through a pipe. You describe the steps as arguments. It divides them into as few rounds as their measurements allow, and runs each round's commands at the same time, joined by pipes. A stream that a later round reads is parked on disk, and where there's a choice, your size estimates decide which. At the end it delivers the finished files and reports the peak disk use. It's for Linux.
+Runs a podcast's processing on an upload that arrives once, through a pipe. You describe the steps as arguments. It divides them into as few rounds as their measurements allow, and runs each round's commands at the same time, joined by pipes. A stream that a later round reads is parked on disk, and where there's a choice, your size estimates decide which. At the end it delivers the finished files and reports the peak disk use. It's for Linux, and needs bash, as /bin/bash.
 
 Build it with `stet release -o out/readonce`.
 
@@ -35,7 +35,7 @@ peak disk use: 44 bytes
 
 | Option | Meaning |
 |-|-|
-| `--run COMMAND` | A line for /bin/sh. It has succeeded if it exits with 0, which for a pipeline only speaks for the last command. |
+| `--run COMMAND` | A line for bash, with `pipefail` on. It has succeeded if it ends with 0. |
 | `--reads NAME` | `upload`, or a step's stream. The first is standard input, and any more are /dev/fd/3, /dev/fd/4 and so on. All are pipes. |
 | `--needs NAME` | A measurement to wait for. The command gets it as the variable `$NAME`. |
 | `--size SIZE` | An estimate, such as `600M`. By default it's that of the largest input, or of the upload if there's none. |
@@ -45,9 +45,17 @@ peak disk use: 44 bytes
 
 It exits with 0 once all is delivered, 1 if the run failed, 2 if it refused before reading the upload, and 3 if it couldn't print its report. After SIGINT, SIGTERM or SIGHUP it cleans up, and ends by that signal. NOTES.md has the finer rules.
 
+## Pipelines
+
+A pipeline fails if any of its commands does, so `gunzip | wc -l` gives no measurement of a damaged upload. That has two limits.
+
+**A command that's cut off has failed too.** In a long `sort -n | head -n 1`, `head` stops reading, `sort` is killed and the line ends with 141. Use a last command that reads everything, as in `sort -n | sed -n 1p`. Or begin the line with `set +o pipefail;`, and it goes by its last command alone, so a dead decoder before that isn't seen either. A step may stop reading its own input, as `--run 'head -n 2'` does, without failing its source.
+
+**A failure that the line itself passes over isn't seen.** `a; b` goes by `b` alone, so write `a && b`. The same goes for `a || b`, `echo $(a)` and `cat <(a)`. A script that the line starts needs its own `set -o pipefail`.
+
 ## What's proved, and what's tested
 
-The numbers are those of the rules in NOTES.md. The proofs are about the calls that this program makes and the answers that it gets. They trust the system's pipes, files and processes, and don't limit what your commands do.
+The numbers are those of the rules in NOTES.md. A step's command is its whole `--run` line. The proofs are about the calls that this program makes and the answers that it gets. They trust the system's pipes, files and processes, and don't limit what your commands do.
 
 **The job is the one that you described.**
 - Proved: each option goes to the step before it, and no step gets an input or a destination that its options didn't name. The job that runs has the upload and just those steps, each with its own command and destination, and with the streams and measurements that it named.
@@ -81,3 +89,7 @@ The numbers are those of the rules in NOTES.md. The proofs are about the calls t
 **7. The reported peak is real.**
 - Proved: after each round, and before anything is released, every parked stream and draft is counted once, at the length that the system gives. The report is handed the largest sums.
 - Only tested: that those are the true peaks, and are printed rightly. They're compared with the lengths in /proc on random plans with real commands, and with the smallest simulated disk that a run fits on.
+
+**8. A failure inside a pipeline is seen.**
+- Proved: every line is given to bash with `pipefail` on, and rules 1 and 6 go by that bash's exit code.
+- Only tested, on random pipelines with real commands: that the code is then 0 just when all of the pipeline's commands succeeded, or the last one after `set +o pipefail;`, and that no startup file changes this.

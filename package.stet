@@ -4,5 +4,5 @@ stet 55 sha384:26ddffcae810c9e652173bd82c143449b901fbec22662ef3d37be99e9c436ea6b
 // destination, which a list of the paths in the arguments wouldn't cover.
 limits src/main.stet
   may edit anything
-  may run /bin/sh -c -- *
+  may run /bin/bash --norc -p -o pipefail -c -- *
   only src/process may use exec.any_program

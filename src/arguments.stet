@@ -15,7 +15,7 @@ data Options {
 type StepOption =
   | step(Text)         // begin a step whose output is the stream NAME
   | measure(Text)      // begin a step whose output is the measurement NAME
-  | run(Text)          // the step's command, a line for /bin/sh
+  | run(Text)          // the step's command, a line for bash with pipefail on
   | reads(Text)        // "upload" or a step: the first is standard input, then /dev/fd/3, 4 ...
   | needs(Text)        // a measurement to wait for, which the command gets as $NAME
   | size(Text)         // an estimate of the stream's size, by default its largest input's

@@ -52,7 +52,7 @@ test "a mistake in the arguments is refused" {
   })
 }
 
-fn register(line: Str, script: Script) { Exec.register("/bin/sh", script, [line]) }
+fn register(line: Str, script: Script) { Exec.register("/bin/bash", script, [line]) }
 
 fn register_leveling(peak_code: Int = 0) {
   register("peak", Script { steps: [:read_to_end, :stdout("-3\n"), :sleep(1m)], code: peak_code })
@@ -60,7 +60,7 @@ fn register_leveling(peak_code: Int = 0) {
   register("level", Script { steps: [:read_to_end, :stdout("leveled!")] })
 }
 
-fn started() -> List<Text> { Exec.calls.map(words => words[3]) }
+fn started() -> List<Text> { Exec.calls.map(words => words[words.size - 1]) }
 
 test "a run delivers its file, and reports its measurements and disk use" {
   with_tool(() => {

@@ -13,6 +13,9 @@ const leftover_grace = 1s
 // Linux passes no variable longer than this, counting its name, the "=" and a final NUL.
 const max_variable_bytes = 128 << 10
 
+// What a line exits with when one of its commands is killed by SIGPIPE.
+const cut_off_code = 141
+
 // `inputs` are this program's ends of the pipes that the command reads.
 pub type Process {
   pub readonly name: Text,
@@ -38,6 +41,17 @@ pub spec fn bytes_in(arrival: Arrival?) -> [u8] {
 
 fn failure(name: Str, reason: Str) -> StepFailed { StepFailed { message: "{name} {reason}" } }
 
+fn describe_exit(code: Int) -> Text {
+  if code != cut_off_code { return "exited with {code}" }
+  "exited with {code}: a command may have been cut off because a later one stopped reading."
+    + " If that's harmless, begin the line with `set +o pipefail;`"
+}
+
+spec fn runs_with_pipefail(command: Command, line: Str) -> Bool {
+  bash = exec.any_program("/bin/bash", ["--norc", "-p", "-o", "pipefail", "-c", "--", line])
+  identical(command, bash)
+}
+
 spec fn sets_variables(options: exec.Start, given: [Measurement]) -> Bool {
   options.env.is_empty()
     and options.settings.size == given.size
@@ -51,8 +65,7 @@ pub fn Process.start(name: Str, line: Str, input_count: Size, given: [Measuremen
   // It starts that line, once, with just these measurements as its variables.
   claim exec.start.calls.size <= 1
   claim before exec.start(command, options) {
-    identical(command, exec.any_program("/bin/sh", ["-c", "--", line]))
-      and sets_variables(options, given)
+    runs_with_pipefail(command, line) and sets_variables(options, given)
   }
 
   // It can't take bytes from the upload's pipe, and its messages stay out of its output.
@@ -91,9 +104,12 @@ pub fn Process.start(name: Str, line: Str, input_count: Size, given: [Measuremen
     settings: given.map(each => exec.any_env(system.any_setting(each.name), each.value)),
   }
 
-  child = match exec.start(exec.any_program("/bin/sh", ["-c", "--", line]), options) {
+  // A startup file could turn pipefail off, or print into the stream. `--norc` keeps bash from
+  // reading ~/.bashrc under ssh, and `-p` from reading $BASH_ENV.
+  bash = exec.any_program("/bin/bash", ["--norc", "-p", "-o", "pipefail", "-c", "--", line])
+  child = match exec.start(bash, options) {
     :started(started) => started
-    :not_runnable => fail failure(name, "couldn't start: /bin/sh isn't a program")
+    :not_runnable | :failed(:missing) => fail failure(name, "couldn't start: it needs /bin/bash")
     :failed(cause) => fail failure(name, "couldn't start: {cause}")
   }
 
@@ -144,7 +160,7 @@ pub fn Process.receive(self) -> Arrival {
   match exec.wait_for_end(@child) {
     :exited(0) if had_leftovers => :failed(failure(@name, "left processes running"))
     :exited(0) => :end
-    :exited(code) => :failed(failure(@name, "exited with {code}"))
+    :exited(code) => :failed(failure(@name, describe_exit(code)))
     :killed(signal) => :failed(failure(@name, "was killed by signal {signal}"))
     :timed_out => :interrupted
     :gone => panic("nothing is received after a stream's end")

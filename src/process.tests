@@ -4,18 +4,30 @@ with Exec, Scripts = FakeExec.new(), Net = FakeStreams.new()
 
 // Returns the measurement, or the reason that there's none.
 fn measured(output: Str, code: Int = 0) -> Text {
-  Exec.register_once("/bin/sh", Script { steps: [:stdout(output)], code })
+  Exec.register_once("/bin/bash", Script { steps: [:stdout(output)], code })
   Process.start("peak", "line", 0, []).measure().value catch StepFailed(e) { e.message }
 }
 
 test "a measurement is the output without the space around it" {
   expect measured("  -16.5\n") == "-16.5"
   expect measured("a\nb\n") == "a\nb"
-  expect Exec.calls[0] == ["/bin/sh", "-c", "--", "line"]
+  expect Exec.calls[0] == ["/bin/bash", "--norc", "-p", "-o", "pipefail", "-c", "--", "line"]
 }
 
 test "a command that fails gives no measurement, whatever it printed" {
   expect measured("-16.5\n", code: 3) == "peak exited with 3"
+}
+
+test "a line that ends with 141 has failed, and the message names the way out" {
+  expect measured("1\n", code: 141)
+    == "peak exited with 141: a command may have been cut off because a later one stopped reading."
+      + " If that's harmless, begin the line with `set +o pipefail;`"
+}
+
+test "without bash, the message says that it's needed" {
+  expect Process.start("peak", "line", 0, []) fails StepFailed {
+    message: "peak couldn't start: it needs /bin/bash",
+  }
 }
 
 test "output that can't be a variable's value is no measurement" {
@@ -26,14 +38,14 @@ test "output that can't be a variable's value is no measurement" {
 }
 
 test "a command gets its measurements as variables" {
-  Exec.register("/bin/sh", Script {})
+  Exec.register("/bin/bash", Script {})
   _ = Process.start("level", "line", 1, [Measurement { name: "peak", value: "-3; rm x" }])
   expect Exec.start_settings[0].settings.map(each => "{each.name}={each.value}")
     == ["peak=-3; rm x"]
 }
 
 test "commands that ignore SIGTERM are killed after one grace period in all" {
-  Exec.register("/bin/sh", Script { steps: [:sleep(1h)], ignores_signals: true })
+  Exec.register("/bin/bash", Script { steps: [:sleep(1h)], ignores_signals: true })
   var processes = Map<Size, Process>()
   for id in 0..5 { processes[id] = Process.start("slow", "line", 1, []) }
 

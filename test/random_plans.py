@@ -17,8 +17,9 @@ FILTERS = [
 ]
 
 # Waits for its stream to end, and prints the lengths of the files that the program has open: the
-# sum of those with no name, which are parked, and the sum of them all.
-PROBE = r"""
+# sum of those with no name, which are parked, and the sum of them all. `find` fails if the program
+# closes a pipe while it's looking, which does no harm.
+PROBE = r"""set +o pipefail;
 cat > /dev/null
 find /proc/$(cat pid)/fd -lname "$(pwd -P)/*" -exec stat -Lc '%h %s' {} + 2> /dev/null |
   awk '{ total += $2 } $1 == 0 { parked += $2 } END { printf "%d %d", parked, total }'
@@ -37,6 +38,8 @@ def random_plan(rng, upload):
         line, change = rng.choice(FILTERS)
         variables = " ".join(f"${figure}" for figure in needs)
         command = f"echo {name} >> ran; {{ echo {variables}; cat {' '.join(p for p, _ in inputs)}; }} | {line}"
+        if line.startswith("head"):  # It cuts off the `cat` before it.
+            command = "set +o pipefail; " + command
         heading = " ".join(figures[figure] for figure in needs).encode() + b"\n"
         output = change(heading + b"".join(streams[each] for _, each in inputs))
         if rng.random() < 0.35:
