@@ -67,7 +67,22 @@ expect_exit 1 --step good --reads upload --run cat --deliver good \
   --step spoiled --reads upload --run 'mkdir spoiled; cat' --deliver spoiled
 expect_text err "can't deliver spoiled: it's a folder, but good was delivered"
 cmp upload good
+cmp upload spoiled.*.part
+rm spoiled.*.part
 expect_tidy
+
+# The files that weren't delivered stay, and the message says where they are and where they belong.
+echo earlier > c.txt
+echo abc > upload
+expect_exit 1 --step a --reads upload --deliver a.txt --run cat \
+  --step b --reads upload --deliver b.txt --run 'mkdir b.txt; tr a-z A-Z' \
+  --step c --reads upload --deliver c.txt --run 'tr abc xyz'
+[ "$(cat a.txt* b.txt.*.part c.txt c.txt.*.part | xargs)" = 'abc ABC earlier xyz' ]
+expect_text err "can't deliver b.txt: it's a folder, but a.txt was delivered"
+expect_text err "$(echo b.txt.*.part) is kept for b.txt"
+expect_text err "$(echo c.txt.*.part) is kept for c.txt"
+[ ! -s out ]
+rm ./*.part
 
 # A signal, while the upload is stalled, ends the commands and all that they started.
 mkfifo stalled
