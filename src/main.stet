@@ -57,6 +57,9 @@ claim never uses process.Process.start except [runner.run]
 claim before Storage.deliver(_) { runner.run returned _ }
 claim never uses io.rename except [Storage.deliver]
 
+// Once the renames have begun, no finished file is deleted.
+claim before io.remove(_, _) { io.rename never called }
+
 // There's no other way to replace, cut short or remove a file, or to open an old one for writing.
 // The commands themselves can do as they like.
 claim never uses files except [

@@ -1,8 +1,8 @@
 // These tests run the real main on a simulated machine.
 import exec { Script }
 import server/scenarios {
-  CommandResult, main_host, power_loss, read_file, run_command, set_disk_fault, start_command, wait,
-  write_file,
+  CommandResult, main_host, power_loss, read_file, remove_file, run_command, set_disk_fault,
+  start_command, wait, write_file,
 }
 
 with scenarios
@@ -182,6 +182,51 @@ test "whatever fails, the exit code and the message say which destinations were 
 
       // A power cut may undo a delivery that was cut short, but never leaves a part of a file.
       expect read_file(file.path) == found or read_file(file.path) == file.before
+    }
+  })
+}
+
+fn drafts() -> List<Text> { files().filter(name => name.ends_with(".part")) }
+
+// Runs the job, and puts a folder in the place of `blocked` while its first round is running.
+fn run_blocked(blocked: Destination) -> CommandResult {
+  Exec.register_once("/bin/bash", Script { steps: [:stdout("-3"), :sleep(1m)] }, ["peak"])
+  tool = start_command(three_files, piped_input: "mp3".bytes)
+  wait(10s)
+  remove_file(blocked.path)
+  write_file("{blocked.path}/in_the_way", "")
+  exit_code = tool.wait_for_exit(1h) else panic("the run never ended")
+  CommandResult { exit_code, stdout: tool.stdout(), stderr: tool.stderr() }
+}
+
+// Whether the new contents are where the message says: at the destination, or in a draft.
+fn is_where_told(file: Destination, message: Str) -> Bool {
+  if message.contains("{file.path} was delivered") { return read_file(file.path) == file.after }
+  drafts().any(draft => {
+    message.contains(" {draft} is kept for {file.path}") and read_file(draft) == file.after
+  })
+}
+
+test "whichever rename fails, and whatever else does, no finished file is lost" {
+  with_tool(() => {
+    set_up_three_files()
+    blocked = destinations[each(0..3)]
+    (result, were_all_found) = simulate(except: [:crash, :power_loss], () => {
+      ending = run_blocked(blocked)
+      (ending, destinations.all(file => is_where_told(file, ending.stderr)))
+    })
+
+    expect result.exit_code is 1 | 2 | 143 and result.stdout == ""
+    if result.exit_code != 2 and result.stderr.contains("can't deliver") {
+      expect were_all_found
+      power_loss()
+      if not result.stderr.contains("can't sync") {
+        expect destinations.all(file => is_where_told(file, result.stderr))
+      }
+    } else {
+      // It stopped before the renames, so it has removed each draft that the disk let it.
+      expect destinations.all(file => read_file(file.path) != file.after)
+      expect drafts().all(draft => result.stderr.contains("left behind: \"{draft}\""))
     }
   })
 }
