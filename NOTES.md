@@ -5,7 +5,6 @@
 - **How would a broken upload be told from a whole one?** A pipe looks finished even if its writer died, and the host only gives an estimate of the size. So the upload is taken as it comes. A host who knows its size or checksum can add a measuring step that fails on a mismatch.
 - **Where should a stream wait when its branches meet again?** A step may read all of one branch before it touches another, which would jam the pipes. The spec keeps the disk for steps that await a measurement, so after a quarter of a second at a standstill, the waiting branch is held in memory. That can be the whole stream. Branches that are read in step, as a mixer reads them, take little, even if a step pauses. But a step that pauses while one of its branches has nothing to give can't be told from one that's waiting for it, so that too can hold the whole stream. The alternative is to spill the branch to disk, against rule 5.
 - **Should a stream that nobody reads any more be cut off?** Today it's read to its end, to learn whether its command succeeded. So a step that loops background music forever keeps the run from ending. Cutting it off would mean accepting a command that didn't exit with 0.
-- **Should the finished files be kept if a rename fails?** Today the drafts that weren't delivered are removed, though the upload can't be had again. The alternative is to leave them, and name them in the message.
 - **Must a step be able to tell that this program was killed outright?** After SIGKILL, a step usually sees its input end just before it's killed too. Nothing is delivered, but a step that publishes by itself could publish a part. Preventing that takes a second process to hold the pipes open.
 
 ## Rules that must always hold
@@ -17,6 +16,7 @@
 6. If a step fails, nothing is delivered and no earlier file is replaced.
 7. The peak disk use that's reported is what the run's files really held.
 8. Unless a line opts out, no measurement is used and nothing is delivered when any command of the pipeline that ends the line has failed.
+9. Once the renames have begun, the program deletes no finished file: each is at its destination, or at a path that the message gives.
 
 ## Other rules
 - Fewer rounds come first, then the smallest estimated peak of parked bytes, then the smallest total, and then earlier rounds.
@@ -35,7 +35,8 @@
 - A failed step, SIGINT, SIGTERM or SIGHUP stops the running commands with SIGTERM, and SIGKILL two seconds later.
 - A signal doesn't stop a delivery that has begun. One that comes afterward, while the report is being printed, ends the program with every file delivered.
 - A parked stream is a file with no name, so it doesn't show in the scratch folder and is never left behind. Its space is freed when the round of its last reader ends.
-- A delivered stream is never parked as well: later rounds read its draft, `FILE.<random>.part`. Only a kill or a crash leaves a draft behind. A draft's name is 18 bytes longer than FILE, so on most disks a name of over 237 bytes is refused.
+- A delivered stream is never parked as well: later rounds read its draft, `FILE.<random>.part`. A run that fails or is interrupted before the renames begin removes its drafts, unless it's killed outright or crashes. A draft's name is 18 bytes longer than FILE, so on most disks a name of over 237 bytes is refused.
 - A scratch folder or a destination that can't be written, or two steps with one destination, is refused before the upload is read. A dry run doesn't check these.
-- Delivery renames the drafts one by one, replacing any file or symbolic link of that name. It then syncs their folders. If a rename or a sync fails, the message names every file that was replaced, though a power cut may still undo those.
+- Delivery renames the drafts one by one, replacing any file or symbolic link of that name. It stops at the first that fails, and that draft and the rest stay. Either way it then syncs all of their folders. If a sync fails, the message names the first that did, and every file that was replaced, and a power cut may still undo those or lose a draft.
+- A draft that something else has removed is named as missing, and not as kept.
 - Disk use is the sum of the files' lengths. It leaves out files that the commands make themselves.

@@ -45,6 +45,12 @@ peak disk use: 44 bytes
 
 It exits with 0 once all is delivered, 1 if the run failed, 2 if it refused before reading the upload, and 3 if it couldn't print its report. After SIGINT, SIGTERM or SIGHUP it cleans up, and ends by that signal. NOTES.md has the finer rules.
 
+A file to deliver is written as a draft beside its destination, and renamed at the end. If a rename fails, the run stops there, and the message names each file that was delivered and each draft that stays, for you to move by hand:
+
+```text
+readonce: can't deliver b.txt: it's a folder, but a.txt was delivered; ./b.txt.ef90bf5f2779.part is kept for b.txt
+```
+
 ## Pipelines
 
 A pipeline fails if any of its commands does, so `gunzip | wc -l` gives no measurement of a damaged upload. That has two limits.
@@ -93,3 +99,7 @@ The numbers are those of the rules in NOTES.md. A step's command is its whole `-
 **8. A failure inside a pipeline is seen.**
 - Proved: every line is given to bash with `pipefail` on, and rules 1 and 6 go by that bash's exit code.
 - Only tested, on random pipelines with real commands: that the code is then 0 just when all of the pipeline's commands succeeded, or the last one after `set +o pipefail;`, and that no startup file changes this.
+
+**9. A finished file isn't thrown away.**
+- Proved: once a rename has been tried, the program removes no file.
+- Only tested, with each of three renames failing under disk faults and signals: that each finished file is whole and where the message says, that it's still there after a power cut unless the message says that a sync failed, and that a run which stops before its renames removes its drafts.

@@ -134,6 +134,9 @@ fn run(choice: Choice, scratch: Path) -> u8 {
     var storage = Storage.new()
     ending = Outcome.done(carry_out(choice.plan, scratch, edit storage)) catch e { :stopped(e) }
     storage.discard()
+
+    // The message may say where finished files are, so it's printed while signals are still caught.
+    if ending is :stopped(stopped) { _ = complain(stopped.exit_code, stopped.message) }
     ending
   })
 
@@ -142,7 +145,7 @@ fn run(choice: Choice, scratch: Path) -> u8 {
     :done(text) => print(report.describe_plan(choice) + text)
     :stopped(stopped) => {
       if signal is some(received) { Signals.exit_with_signal(received) }
-      complain(stopped.exit_code, stopped.message)
+      stopped.exit_code
     }
   }
 }

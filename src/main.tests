@@ -195,6 +195,7 @@ fn run_blocked(blocked: Destination) -> CommandResult {
   wait(10s)
   remove_file(blocked.path)
   write_file("{blocked.path}/in_the_way", "")
+  if tool.wait_for_exit(1h) is none { tool.signal(:term) }  // A command may hang.
   exit_code = tool.wait_for_exit(1h) else panic("the run never ended")
   CommandResult { exit_code, stdout: tool.stdout(), stderr: tool.stderr() }
 }
@@ -203,7 +204,7 @@ fn run_blocked(blocked: Destination) -> CommandResult {
 fn is_where_told(file: Destination, message: Str) -> Bool {
   if message.contains("{file.path} was delivered") { return read_file(file.path) == file.after }
   drafts().any(draft => {
-    message.contains(" {draft} is kept for {file.path}") and read_file(draft) == file.after
+    message.contains("{draft} is kept for {file.path}") and read_file(draft) == file.after
   })
 }
 
@@ -217,6 +218,9 @@ test "whichever rename fails, and whatever else does, no finished file is lost" 
     })
 
     expect result.exit_code is 1 | 2 | 143 and result.stdout == ""
+
+    // If the system won't let it catch signals, SIGTERM is a kill.
+    if result.exit_code == 143 and Signals.catch returned :failed(_) { return }
     if result.exit_code != 2 and result.stderr.contains("can't deliver") {
       expect were_all_found
       power_loss()
@@ -226,7 +230,8 @@ test "whichever rename fails, and whatever else does, no finished file is lost" 
     } else {
       // It stopped before the renames, so it has removed each draft that the disk let it.
       expect destinations.all(file => read_file(file.path) != file.after)
-      expect drafts().all(draft => result.stderr.contains("left behind: \"{draft}\""))
+      left_behind = result.stderr.lines().filter(line => line.contains("a draft is left behind"))
+      expect drafts().all(draft => left_behind.any(line => line.contains(draft)))
     }
   })
 }

@@ -14,7 +14,7 @@ pub type Storage {
 }
   // Once the files are made, only `release` closes one, until the whole Storage is discarded.
   claim every method except [prepare, release] { identical(@parked, old @parked) }
-  claim every method except [prepare] { identical(@drafts, old @drafts) }
+  claim every method except [prepare, deliver] { identical(@drafts, old @drafts) }
   claim every method except [record_usage] { @peak == old @peak }
 
 type Draft { file: io.File, path: Path, destination: Path }
@@ -169,43 +169,72 @@ pub fn Storage.sync_drafts(self) {
 }
 
 // Renames the drafts. Once it has begun, a signal doesn't stop it partway.
-pub fn Storage.deliver(self) -> List<Delivery> {
-  deliveries = @drafts.map((_, draft) => {
-    Delivery { destination: draft.destination.display(), size: draft.file.size() }
-  })
-
-  tasks.uncanceled(forever, () => @rename_drafts())
-  deliveries
-}
-
-// A failure names each file that was replaced. A durable rename can fail either before or after it
-// has replaced one, so the folders are synced separately.
-fn Storage.rename_drafts(self) {
+pub fn Storage.deliver(edit self) -> List<Delivery> {
   claim before io.rename(from, to, _) {
-    any _, draft in @drafts {
+    any _, draft in old @drafts {
       identical(from, draft.path) and identical(to, draft.destination)
     }
   }
 
-  var replaced = ""
-  for _, draft in @drafts {
+  claim identical(@drafts, old @drafts) or @drafts.is_empty()
+
+  deliveries = @drafts.map((_, draft) => {
+    Delivery { destination: draft.destination.display(), size: draft.file.size() }
+  })
+
+  // The upload can't be had again, so from here on they're out of `discard`'s reach.
+  finished = replace(edit @drafts, Map())
+  tasks.uncanceled(forever, () => rename_drafts(finished))
+  deliveries
+}
+
+// It stops renaming at the first failure, and then says where every file is. A durable rename can
+// fail either before or after it has replaced a file, so the folders are synced separately.
+fn rename_drafts(drafts: Map<Size, Draft>) {
+  var problems = List<Text>(), replaced = "", kept = ""
+  for _, draft in drafts {
     name = draft.destination.display()
-    io.rename(draft.path, draft.destination, durable: false) catch e {
-      fail StorageError { message: "can't deliver {name}: {e.reason}{replaced}" }
+    if problems.is_empty() {
+      io.rename(draft.path, draft.destination, durable: false) catch e {
+        problems.push("can't deliver {name}: {e.reason}")
+      }
     }
 
-    replaced.add(", but {name} was delivered")
+    if problems.is_empty() {
+      replaced.add(", but {name} was delivered")
+    } else {
+      kept.add("; {describe_undelivered(draft)}")
+    }
   }
 
-  for _, draft in @drafts {
-    name = draft.destination.display()
-    io.sync_parent(draft.destination) catch e {
-      fail StorageError { message: "can't sync the folder of {name}: {e.reason}{replaced}" }
-    }
+  // The name of a draft that stays has to be durable too.
+  if sync_folders(drafts) is some(problem) { problems.push(problem) }
+  if not problems.is_empty() {
+    fail StorageError { message: "{problems.join("; ")}{replaced}{kept}" }
   }
 }
 
-// Removes the drafts that weren't delivered, even after a signal.
+// Tries every draft's folder, and returns the first problem.
+fn sync_folders(drafts: Map<Size, Draft>) -> Text? {
+  var problem: Text? = none
+  for _, draft in drafts {
+    io.sync_parent(draft.path) catch e {
+      problem = problem else "can't sync the folder of {draft.destination.display()}: {e.reason}"
+    }
+  }
+
+  problem
+}
+
+// A rename may have failed because something else removed the draft. One that can't be looked at
+// may well be there.
+fn describe_undelivered(draft: Draft) -> Text {
+  is_there = io.exists(draft.path) catch _ { true }
+  state = if is_there { "is kept" } else { "is missing, and was" }
+  "{draft.path.display()} {state} for {draft.destination.display()}"
+}
+
+// Removes the drafts of a run that stopped before its renames, even after a signal.
 pub fn Storage.discard(take self) {
   claim before io.remove(removed, _) {
     any _, draft in old @drafts { identical(removed, draft.path) }

@@ -52,6 +52,21 @@ test "a destination only changes when it's delivered" {
   expect io.read_text("show/a") == if is_delivered { "new" } else { "earlier" }
 }
 
+test "a draft that something else has removed isn't said to be kept" {
+  var storage = Storage.new()
+  _ = prepared(edit storage, "show/b")
+  (a, b) = (storage.drafts[2].path.display(), storage.drafts[3].path.display())
+  io.remove(storage.drafts[2].path)
+  _ = storage.deliver() catch StorageError(e) {
+    expect e.message
+      == "can't deliver show/a: no such file or folder;"
+        + " {a} is missing, and was for show/a; {b} is kept for show/b"
+  }
+
+  storage.discard()
+  expect io.list_names("show").map(name => "show/{name}") == ["show/a", b]
+}
+
 fn complaint(second: Path, scratch: Path = "scratch") -> Text {
   var storage = Storage.new(), message = "accepted"
   _ = prepared(edit storage, second, scratch) catch StorageError(e) { message = e.message }

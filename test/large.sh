@@ -67,6 +67,21 @@ start 0 --step lines --reads upload --run "python3 -c '$drip'" \
 expect_little_memory
 expect_text out 'measured twice: 100000'
 
+# However many drafts stay after a failed rename, the message has a path that each can be moved from.
+mkdir 'the show'
+echo hello > upload
+set -- --step blocked --reads upload --run 'mkdir blocked; cat' --deliver blocked
+for i in $(seq 100); do
+  set -- "$@" --step "s$i" --reads upload --run cat --deliver "$PWD/the show/$(printf %0200d "$i")"
+done
+expect_exit 1 "$@"
+rmdir blocked
+tr ';' '\n' < err | sed -n 's/^ \(.*\) is kept for /\1|/p' | while IFS='|' read -r draft destination; do
+  mv "$draft" "$destination"
+done
+[ "$(cat blocked 'the show'/* | grep -c hello)" = 101 ]
+expect_tidy
+
 # A plan of 3,000 steps, with far too many choices to try them all.
 timeout 60 "$PROGRAM" --dry-run --measure m --reads upload --run x $(for i in $(seq 1000); do
   echo "--step a$i --reads upload --size 1K --run x --step b$i --reads a$i --size 2K --run x"
