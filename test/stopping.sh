@@ -35,6 +35,8 @@ expect_unread 2 --step a --reads upload --run 'touch ran' --deliver a \
   --step b --reads upload --run cat --deliver missing/b
 expect_unread 2 --scratch missing --measure a --reads upload --run 'touch ran' \
   --measure b --reads upload --needs a --run true
+expect_unread 2 --step a --reads upload --deliver a.txt --run '' --run cat
+expect_text err 'a has more than one --run'
 expect_unread 0 --dry-run --step a --reads upload --run 'touch ran' --deliver a
 
 # A failure in the last round delivers nothing, not even what the first round finished.
