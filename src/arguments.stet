@@ -76,7 +76,7 @@ spec fn has_option(declaration: Declaration, option: StepOption) -> Bool {
   match option {
     :step(name) => declaration.name == name and declaration.output is :stream
     :measure(name) => declaration.name == name and declaration.output is :measurement
-    :run(command) => command.is_empty() or declaration.command == command
+    :run(command) => declaration.command == command
     :reads(stream) => declaration.reads.has(stream)
     :needs(measure) => declaration.needs.has(measure)
     :size(_) => declaration.size is not none
@@ -115,15 +115,31 @@ spec fn is_for_step(options: [StepOption], at: Int, number: Int) -> Bool {
   0 <= at < options.size and steps_begun(options[..=at]) == number + 1
 }
 
+// Whether no step has two commands, two sizes or two destinations, whatever their values.
+spec fn has_no_repeats(options: [StepOption]) -> Bool {
+  every later, option in options {
+    every earlier in 0..later {
+      if are_rivals(options[earlier], option) {
+        steps_begun(options[..=earlier]) < steps_begun(options[..=later])
+      }
+    }
+  }
+}
+
+spec fn are_rivals(a: StepOption, b: StepOption) -> Bool {
+  (a, b) is (:run(_), :run(_)) | (:size(_), :size(_)) | (:deliver(_), :deliver(_))
+}
+
 fn declarations_in(options: [StepOption]) -> List<Declaration> {
   claim if succeeds {
-    has_options(result, options) and has_no_extras(result, options)
+    has_options(result, options) and has_no_extras(result, options) and has_no_repeats(options)
   }
 
   var declarations = List<Declaration>()
   for at, option in options {
     invariant has_options(declarations, options[..at])
     invariant has_no_extras(declarations, options)
+    invariant has_no_repeats(options[..at])
 
     if option is :step(name) { declarations.push(begin(name, :stream)) }
     if option is :measure(name) { declarations.push(begin(name, :measurement)) }
