@@ -24,6 +24,7 @@
 - Estimates only guide the plan, and a stream may outgrow its own. K, M and G are powers of 1,024.
 - The upload stays in its pipe until the round that the plan shows it in, which may not be the first.
 - A job is refused if no step reads the upload, or a stream is neither read nor delivered.
+- A step's second `--run`, `--size` or `--deliver` is refused, even after an empty `--run`.
 - A step may read up to 64 streams, which is as many as a command can be handed.
 - Bash reads no startup file, and takes no functions or options from the environment, since those could turn `pipefail` off or print into a stream. The variables themselves still reach the commands.
 - When a line ends with 141, the message adds that a command may have been cut off, and names `set +o pipefail`.

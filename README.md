@@ -64,8 +64,8 @@ A pipeline fails if any of its commands does, so `gunzip | wc -l` gives no measu
 The numbers are those of the rules in NOTES.md. A step's command is its whole `--run` line. The proofs are about the calls that this program makes and the answers that it gets. They trust the system's pipes, files and processes, and don't limit what your commands do.
 
 **The job is the one that you described.**
-- Proved: each option goes to the step before it, and no step gets an input or a destination that its options didn't name. The job that runs has the upload and just those steps, each with its own command and destination, and with the streams and measurements that it named.
-- Only tested: parsing the arguments into options, refusing a misplaced or repeated one, and the size estimates.
+- Proved: each option goes to the step before it, and no step gets an input or a destination that its options didn't name. The job that runs has the upload and just those steps, each with its own command and destination, and with the streams and measurements that it named. No job runs in which a step has a second `--run`, `--size` or `--deliver`.
+- Only tested: parsing the arguments into options, refusing a misplaced one, and the size estimates.
 
 **1. Measurements come first.**
 - Proved: whenever a command starts, it gets this program's environment, with just the measurements that its step needs added. Each is the whole output of the command of the step with that name, without the space around it, and that command has exited with 0.

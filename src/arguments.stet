@@ -149,7 +149,7 @@ fn declarations_in(options: [StepOption]) -> List<Declaration> {
       :reads(stream) => current.reads.push(stream)
       :needs(measure) => current.needs.push_unique(measure)
       :run(command) => {
-        if not current.command.is_empty() { fail repeated(current, "--run") }
+        if current.command is not none { fail repeated(current, "--run") }
         current.command = command
       }
       :size(text) => {
@@ -166,7 +166,7 @@ fn declarations_in(options: [StepOption]) -> List<Declaration> {
   declarations
 }
 
-fn begin(name: Str, output: Output) -> Declaration { Declaration { name, output, command: "" } }
+fn begin(name: Str, output: Output) -> Declaration { Declaration { name, output } }
 
 fn repeated(step: Declaration, option: Str) -> job.Refusal {
   refusal("{step.name} has more than one {option}")

@@ -18,7 +18,7 @@ pub table Output | noun: Str {
 pub data Declaration {
   name: Text,
   output: Output = :stream,
-  command: Text,
+  command: Text? = none,
   reads: List<Text> = [],
   needs: List<Text> = [],
   size: Size? = none,
@@ -107,9 +107,10 @@ pub fn Job.new(upload_size: Size, declarations: [Declaration]) -> Job {
     declaration = declarations[position]
     reads = resolve(declaration.reads, streams)
     estimate = declaration.size else reads.map(stream => steps[stream].size).max() else upload_size
+    line = declaration.command else panic("each declaration has been checked")
     step = Step {
       name: declaration.name,
-      source: :command(declaration.command),
+      source: :command(line),
       output: declaration.output,
       reads,
       needs: resolve(declaration.needs, measures),
@@ -154,7 +155,7 @@ fn check_alone(declaration: Declaration) {
     fail refusal("\"{name}\" isn't a name: start with a to z, and go on with those, digits and _")
   }
 
-  if declaration.command.is_blank() { fail refusal("{name} has no command") }
+  if (declaration.command else "").is_blank() { fail refusal("{name} has no command") }
   if declaration.reads.size > max_reads { fail refusal("{name} reads over {max_reads} streams") }
   if declaration.output is :measurement {
     if declaration.size is not none or declaration.destination is not none {

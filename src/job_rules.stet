@@ -18,7 +18,7 @@ spec fn has_step_for(steps: [Step], declaration: Declaration) -> Bool {
 spec fn is_as_declared(steps: [Step], step: Step, declaration: Declaration) -> Bool {
   step.name == declaration.name
     and step.source is :command(line)
-    and line == declaration.command
+    and declaration.command == line
     and step.output == declaration.output
     and identical(step.destination, declaration.destination)
     and stand_for(steps, step.reads, declaration.reads, :stream)
@@ -43,7 +43,8 @@ spec fn has_mistake(declarations: [Declaration]) -> Bool {
 
 spec fn is_runnable(declaration: Declaration) -> Bool {
   is_name(declaration.name)
-    and not declaration.command.is_blank()
+    and declaration.command is some(line)
+    and not line.is_blank()
     and declaration.reads.size <= 64
     and (declaration.output is :stream
       or (declaration.size is none and declaration.destination is none))
