@@ -1,11 +1,7 @@
 # Notes
 
 ## Open questions
-- **May a command run twice, to save disk?** The spec doesn't say, and a command may have side effects, so each runs once. A host who would rather decode twice than park the decoded audio declares two decoding steps.
-- **How would a broken upload be told from a whole one?** A pipe looks finished even if its writer died, and the host only gives an estimate of the size. So the upload is taken as it comes. A host who knows its size or checksum can add a measuring step that fails on a mismatch.
-- **Where should a stream wait when its branches meet again?** A step may read all of one branch before it touches another, which would jam the pipes. The spec keeps the disk for steps that await a measurement, so after a quarter of a second at a standstill, the waiting branch is held in memory. That can be the whole stream. Branches that are read in step, as a mixer reads them, take little, even if a step pauses. But a step that pauses while one of its branches has nothing to give can't be told from one that's waiting for it, so that too can hold the whole stream. The alternative is to spill the branch to disk, against rule 5.
-- **Should a stream that nobody reads any more be cut off?** Today it's read to its end, to learn whether its command succeeded. So a step that loops background music forever keeps the run from ending. Cutting it off would mean accepting a command that didn't exit with 0.
-- **Must a step be able to tell that this program was killed outright?** After SIGKILL, a step usually sees its input end just before it's killed too. Nothing is delivered, but a step that publishes by itself could publish a part. Preventing that takes a second process to hold the pipes open.
+- **Should bash read the host's startup files?** Left to itself, it reads `$BASH_ENV`, and ~/.bashrc under ssh, and takes functions and options from the environment. Those could turn `pipefail` off, against rule 8, or print into a stream, so today it takes none of them. The variables still reach the commands, and a line can `source` a file itself.
 
 ## Rules that must always hold
 1. No step starts before the measurements that it needs have come from commands that succeeded.
@@ -19,6 +15,8 @@
 9. Once the renames have begun, the program deletes no finished file: each is at its destination, or at a path that the message gives.
 
 ## Other rules
+- Each command runs once, even where running it twice would save disk.
+- The upload is taken as it comes. A pipe looks finished even if its writer died.
 - Fewer rounds come first, then the smallest estimated peak of parked bytes, then the smallest total, and then earlier rounds.
 - The search for a plan stops after a fixed amount of work, about a second's. It then uses the best that it found, and says so.
 - Estimates only guide the plan, and a stream may outgrow its own. K, M and G are powers of 1,024.
@@ -26,10 +24,10 @@
 - A job is refused if no step reads the upload, or a stream is neither read nor delivered.
 - A step's second `--run`, `--size` or `--deliver` is refused, even after an empty `--run`.
 - A step may read up to 64 streams, which is as many as a command can be handed.
-- Bash reads no startup file, and takes no functions or options from the environment, since those could turn `pipefail` off or print into a stream. The variables themselves still reach the commands.
 - When a line ends with 141, the message adds that a command may have been cut off, and names `set +o pipefail`.
-- A step may stop reading its input early. Its source is still read to the end, so every stream has to end.
-- A command's input only ends once the command that wrote it has succeeded, unless this program is killed outright.
+- A step may stop reading its input early. Its source is still read to the end, to learn whether it succeeded, so every stream has to end.
+- Branches that meet again wait in memory, and never on disk. After a quarter of a second at a standstill, the waiting branch is held, which can be the whole stream. Branches that are read in step take little, even if a step pauses, unless it pauses while one of its branches has nothing to give.
+- A command's input only ends once the command that wrote it has succeeded. But after SIGKILL to this program, a step may see its input end just before it's killed too.
 - A command fails if something that it started is still running a second after it exits.
 - A command can print to the terminal. If the system stops it for wanting more, as for a password, its step fails.
 - A measurement is the command's output without the space around it. The step fails if that's empty or isn't text, or if the whole output wouldn't fit in an environment variable (128 KiB).

@@ -59,6 +59,29 @@ A pipeline fails if any of its commands does, so `gunzip | wc -l` gives no measu
 
 **A failure that the line itself passes over isn't seen.** `a; b` goes by `b` alone, so write `a && b`. The same goes for `a || b`, `echo $(a)` and `cat <(a)`. A script that the line starts needs its own `set -o pipefail`.
 
+## What to watch for
+
+**A broken upload looks whole,** since a pipe ends in the same way when its writer dies. If you know its length, add a step that checks it. Nothing is delivered unless that step succeeds too.
+
+```sh
+--measure length --reads upload --run 'n=$(wc -c) && [ "$n" -eq 52428800 ] && echo "$n"'
+```
+
+**Branches that meet again wait in memory, and that can be the whole stream.** Here `joined` reads all of `plain` first, so all of `coded` has to wait:
+
+```sh
+--step plain --reads upload --run cat --step coded --reads upload --run base64 \
+--step joined --reads plain --reads coded --run 'cat - /dev/fd/3' --deliver both
+```
+
+If the joining step needs a measurement of the branch that it reads first, the streams are parked instead. So add this after `joined`'s options:
+
+```sh
+--needs bytes --measure bytes --reads plain --run 'wc -c'
+```
+
+**Publish only after exit code 0,** and not from a step. If this program gets SIGKILL, a step may see its input end, and take a part for the whole.
+
 ## What's proved, and what's tested
 
 The numbers are those of the rules in NOTES.md. A step's command is its whole `--run` line. The proofs are about the calls that this program makes and the answers that it gets. They trust the system's pipes, files and processes, and don't limit what your commands do.

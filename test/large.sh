@@ -58,6 +58,18 @@ start 635040000 --step trailer --reads upload --run 'wc -c' \
 expect_little_memory
 expect_text out 'measured encoded: 635040010'
 
+# README.md's way out of a jam: the joining step needs a measurement of its first branch. That works
+# whether the plan parks the second branch or the upload.
+for estimate in 1M 1G; do
+  start 150000000 --step plain --reads upload --run cat \
+    --step coded --reads upload --run base64 --size $estimate \
+    --measure joined --reads plain --reads coded --run 'cat - /dev/fd/3 | wc -c' \
+    --needs bytes --measure bytes --reads plain --run 'wc -c' \
+    --measure memory --needs joined --run "$memory"
+  expect_little_memory
+  expect_text out 'measured joined: 352631579'
+done
+
 # A jam holds all of a stream of 5 MB, which is written a line at a time.
 drip='import os, time
 for _ in range(50000): os.write(1, b"x" * 99 + b"\n"); time.sleep(0.00002)'

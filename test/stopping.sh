@@ -54,6 +54,15 @@ expect_exit 1 --measure bytes --reads upload --run 'wc -c; sleep 0.3; exit 7' \
 expect_text err 'bytes exited with 7'
 [ ! -e ran ]
 
+# README.md's check of the upload's length keeps a short one from being delivered.
+checking_length() {
+  expect_exit "$1" --step checked --reads upload --run cat --deliver checked \
+    --measure length --reads upload --run 'n=$(wc -c) && [ "$n" -eq '"$2"' ] && echo "$n"'
+}
+checking_length 1 1000001
+[ ! -e checked ]
+checking_length 0 1000000
+
 # The reader of a failed command never sees its input end, even if it ignores SIGTERM.
 expect_exit 1 --step broken --reads upload --run 'head -c 1000; exec >&-; sleep 1; exit 1' \
   --measure publish --reads broken --run 'trap "" TERM; cat > /dev/null; touch ran'
