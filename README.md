@@ -80,6 +80,8 @@ If the joining step needs a measurement of the branch that it reads first, the s
 --needs bytes --measure bytes --reads plain --run 'wc -c'
 ```
 
+With more than two branches, it needs one of each but the last.
+
 **Publish only after exit code 0,** and not from a step. If this program gets SIGKILL, a step may see its input end, and take a part for the whole.
 
 ## What's proved, and what's tested
