@@ -1,7 +1,7 @@
 # Notes
 
 ## Open questions
-- **Should bash read the host's startup files?** Left to itself, it reads `$BASH_ENV`, and ~/.bashrc under ssh, and takes functions and options from the environment. Those could turn `pipefail` off, against rule 8, or print into a stream, so today it takes none of them. The variables still reach the commands, and a line can `source` a file itself.
+None.
 
 ## Rules that must always hold
 1. No step starts before the measurements that it needs have come from commands that succeeded.
@@ -13,13 +13,21 @@
 7. The peak disk use that's reported is what the run's files really held.
 8. Unless a line opts out, no measurement is used and nothing is delivered when any command of the pipeline that ends the line has failed.
 9. Once the renames have begun, the program deletes no finished file: each is at its destination, or at a path that the message gives.
+10. A step that isn't marked `--repeatable` never runs twice.
+11. Nothing is delivered unless every run of a repeated step succeeded and wrote the same bytes.
+12. The run's parked streams and drafts never hold more than `--disk-limit`, even for a moment.
 
 ## Other rules
-- Each command runs once, even where running it twice would save disk.
+- A marked step either runs once, or is repeated: it runs in just the rounds that read it, and is never parked. Each run gets the same measurements and all of its inputs, which are kept until its last run unless they're repeated too.
+- `--repeatable` is refused on a measurement. It's allowed on a delivered step, which still runs once, and saying it twice is the same as once.
+- A later run is compared with the first by SHA-256, once its command has succeeded. Its readers have had the bytes by then, but if they differed, their input never ends. The message names the first step that's seen to differ.
+- Bash takes no startup file, function or option from the host: not `$BASH_ENV`, and not ~/.bashrc under ssh. The variables still reach the commands, and a line can `source` a file itself.
 - The upload is taken as it comes. A pipe looks finished even if its writer died.
-- Fewer rounds come first, then the smallest estimated peak of parked bytes, then the smallest total, and then earlier rounds.
-- The search for a plan stops after a fixed amount of work, about a second's. It then uses the best that it found, and says so.
-- Estimates only guide the plan, and a stream may outgrow its own. K, M and G are powers of 1,024.
+- Fewer rounds come first, then the smallest estimated peak of parked bytes, then the fewest runs, then the smallest total parked, and then the smallest sum of all runs' rounds.
+- The search for a plan stops after a fixed amount of work, about a second's, and as much again if steps are marked. It then uses the best that it found, which is no worse than the plan with no marks, and says so.
+- A stream may outgrow its estimate. K, M and G are powers of 1,024.
+- `--disk-limit` doesn't change the plan. A job whose plan is estimated to pass it is refused, even if another plan would fit.
+- A write that would pass the limit isn't made, and fails the run. The message names the stream that was being written, which needn't be the one that outgrew its estimate.
 - The upload stays in its pipe until the round that the plan shows it in, which may not be the first.
 - A job is refused if no step reads the upload, or a stream is neither read nor delivered.
 - A step's second `--run`, `--size` or `--deliver` is refused, even after an empty `--run`.
