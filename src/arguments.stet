@@ -8,6 +8,7 @@ import ./job { Declaration, Job, Output, refusal }
 data Options {
   steps: List<StepOption>,
   upload_size: Text = "100M",  // an estimate of the upload's size
+  disk_limit: Text?,           // the most that parked streams and drafts may hold together
   scratch: cli.File?,          // where to park streams, in place of $TMPDIR or /tmp
   dry_run: Bool,               // print the plan, and don't read the upload or run anything
 }
@@ -22,7 +23,9 @@ type StepOption =
   | deliver(cli.File)  // save the stream as FILE, once every step has succeeded
 
 Options is cli.Cli {
-  upload_size as "--upload-size SIZE", scratch as "--scratch FOLDER"
+  upload_size as "--upload-size SIZE"
+  disk_limit as "--disk-limit SIZE"
+  scratch as "--scratch FOLDER"
 }
 
 StepOption is cli.Cli {
@@ -35,7 +38,7 @@ StepOption is cli.Cli {
   deliver as "--deliver FILE"
 }
 
-pub data Request { job: Job, scratch: Path, is_dry_run: Bool }
+pub data Request { job: Job, disk_limit: Size?, scratch: Path, is_dry_run: Bool }
 
 pub fn read_request() -> Request {
   // The job is made of all the steps on the command line.
@@ -50,6 +53,7 @@ pub fn read_request() -> Request {
   options = cli.read<Options>("readonce")
   Request {
     job: Job.new(parse_size(options.upload_size), declarations_in(options.steps)),
+    disk_limit: if options.disk_limit is some(text) { parse_size(text) } else { none },
     scratch: options.scratch?.path() else io.temp_folder(),
     is_dry_run: options.dry_run,
   }

@@ -1,4 +1,4 @@
-// readonce [--dry-run] [--upload-size SIZE] [--scratch FOLDER] STEP... < UPLOAD
+// readonce [--dry-run] [--upload-size SIZE] [--disk-limit SIZE] [--scratch FOLDER] STEP... < UPLOAD
 //
 // Plans a podcast's processing, so that its steps stream together where they can.
 import cli
@@ -129,7 +129,7 @@ fn carry_out(plan: Plan, scratch: Path, edit storage: Storage) -> Text {
   }
 }
 
-fn run(choice: Choice, scratch: Path) -> u8 {
+fn run(choice: Choice, disk_limit: Size?, scratch: Path) -> u8 {
   (outcome, signal) = sockets.until_signal([:int, :term, :hup], signal_grace, () => {
     var storage = Storage.new()
     ending = Outcome.done(carry_out(choice.plan, scratch, edit storage)) catch e { :stopped(e) }
@@ -142,7 +142,7 @@ fn run(choice: Choice, scratch: Path) -> u8 {
 
   // A signal that came too late to stop the delivery doesn't make the run look failed.
   match outcome {
-    :done(text) => print(report.describe_plan(choice) + text)
+    :done(text) => print(report.describe_plan(choice, disk_limit) + text)
     :stopped(stopped) => {
       if signal is some(received) { Signals.exit_with_signal(received) }
       stopped.exit_code
@@ -162,9 +162,19 @@ fn main() -> u8 {
   }
 
   choice = search.choose_plan(request.job)
+  if request.disk_limit is some(limit) {
+    estimate = choice.plan.disk_use()
+    if estimate > limit {
+      return complain(
+        refused,
+        "the estimated peak disk use is {estimate} bytes, but --disk-limit is {limit} bytes",
+      )
+    }
+  }
+
   if request.is_dry_run {
-    print(report.describe_plan(choice))
+    print(report.describe_plan(choice, request.disk_limit))
   } else {
-    run(choice, request.scratch)
+    run(choice, request.disk_limit, request.scratch)
   }
 }

@@ -274,3 +274,23 @@ test "a run fits on a disk with just the room that it reports, and not with a by
     }
   })
 }
+
+test "a plan that's estimated to pass the disk limit is refused, and one that meets it isn't" {
+  with_tool(() => {
+    expect run_command("{each("", "--dry-run")} --upload-size 50M {leveling} --disk-limit 649M")
+      == refused_with(
+        "the estimated peak disk use is 681574400 bytes, but --disk-limit is 680525824 bytes"
+      )
+    expect started() == [] and drafts() == []
+    expect run_command("--dry-run --disk-limit 650M --upload-size 50M {leveling}").stdout
+      .ends_with("estimated peak parked: 50.0 MiB\nestimated peak disk use: 650.0 MiB\n")
+  })
+}
+
+test "a disk limit has to be a size" {
+  with_tool(() => {
+    text = each("", "-1", "lots")
+    expect run_command("--disk-limit={text} {leveling}")
+      == refused_with("\"{text}\" isn't a size up to 64P, such as 4096, 600M or 1.5G")
+  })
+}

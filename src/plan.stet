@@ -155,3 +155,17 @@ pub fn estimate_parking(job: Job, rounds: [Size], last_rounds: [Size]) -> Parkin
 }
 
 pub fn Plan.parking(self) -> Parking { estimate_parking(@job, @rounds, @last_rounds) }
+
+// The estimated bytes in parked streams and drafts together, in the fullest round.
+pub fn Plan.disk_use(self) -> Int {
+  var held = List.filled(@round_count(), 0)
+  for id, step in @job.steps {
+    if step.destination is not none {
+      for round in @rounds[id]..held.size { held[round] += step.size }
+    } else if @is_parked(id) {
+      for round in @rounds[id]..=@last_rounds[id] { held[round] += step.size }
+    }
+  }
+
+  held.max() else panic("a plan has a round for the upload")
+}

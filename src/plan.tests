@@ -1,3 +1,4 @@
+import ./job { Declaration }
 import ./samples { delivered, measure, stream }
 
 fn Plan.parked_names(self) -> List<Text> {
@@ -58,4 +59,15 @@ test "the peak only adds up the streams that are on disk together" {
     delivered("z", "y", "c"),
   ]))
   expect plan.round_count() == 4 and plan.parking() == Parking { peak: 110, total: 111 }
+}
+
+test "disk use counts a draft from its round on, and a parked stream until its last" {
+  (upload, late, expected) = each((100, 1, 110), (100, 500, 510))
+  plan = Plan.new(Job.new(Size(upload), [
+    Declaration { ..delivered("early", "upload"), size: 10 },
+    measure("a", "upload"),
+    measure("b", "upload", "a"),
+    Declaration { ..delivered("late", "early", "b"), size: Size(late) },
+  ]))
+  expect plan.disk_use() == expected
 }

@@ -4,7 +4,7 @@ import ./process { Measurement }
 import ./search { Choice }
 import ./storage { Delivery, Usage }
 
-pub fn describe_plan(choice: Choice) -> Text {
+pub fn describe_plan(choice: Choice, disk_limit: Size?) -> Text {
   plan = choice.plan
   var text = ""
   for round in 0..plan.round_count() {
@@ -18,6 +18,10 @@ pub fn describe_plan(choice: Choice) -> Text {
   }
 
   text.add("estimated peak parked: {short_size(plan.parking().peak)}\n")
+  if disk_limit is not none {
+    text.add("estimated peak disk use: {short_size(plan.disk_use())}\n")
+  }
+
   if not choice.is_best {
     text.add("there were too many plans to try, so another may park less\n")
   }
