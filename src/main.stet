@@ -14,6 +14,7 @@ import ./plan { Plan }
 import ./process
 import ./relay
 import ./report
+import ./room { Ledger, Room }
 import ./runner
 import ./search { Choice }
 import ./storage { Storage, StorageError }
@@ -78,6 +79,15 @@ claim never uses files except [
 claim never uses Storage.release except [runner.run]
 claim before Storage.new() { not Storage.new called }
 
+// There's one ledger of disk room, with the host's limit, and only these two functions change it.
+claim before Ledger.new(limit) {
+  not Ledger.new called
+    and any arguments.read_request() returned request { limit == request.disk_limit }
+}
+
+claim never uses Room.reserve except [relay.relay]
+claim never uses Room.give_back except [runner.give_room_back]
+
 // The exit codes, apart from 0.
 const failed: u8 = 1
 const refused: u8 = 2  // The upload hasn't been read.
@@ -99,7 +109,7 @@ fn print(text: Str) -> u8 {
 }
 
 // Returns the report, or fails with an exit code and the reason.
-fn carry_out(plan: Plan, scratch: Path, edit storage: Storage) -> Text {
+fn carry_out(plan: Plan, disk_limit: Size?, scratch: Path, edit storage: Storage) -> Text {
   proved require storage.has_no_files()
 
   claim if fails Stopped(stopped) and stopped.exit_code == refused { Stdin.read never called }
@@ -111,7 +121,7 @@ fn carry_out(plan: Plan, scratch: Path, edit storage: Storage) -> Text {
 
   storage.prepare(plan, scratch) catch e { fail Stopped { exit_code: refused, message: e.message } }
   {
-    measurements = runner.run(plan, edit storage)
+    measurements = with Room = Ledger.new(disk_limit) { runner.run(plan, edit storage) }
     storage.sync_drafts()
 
     // Syncing may have been slow, and this is the last chance to heed a signal.
@@ -132,7 +142,10 @@ fn carry_out(plan: Plan, scratch: Path, edit storage: Storage) -> Text {
 fn run(choice: Choice, disk_limit: Size?, scratch: Path) -> u8 {
   (outcome, signal) = sockets.until_signal([:int, :term, :hup], signal_grace, () => {
     var storage = Storage.new()
-    ending = Outcome.done(carry_out(choice.plan, scratch, edit storage)) catch e { :stopped(e) }
+    ending = Outcome.done(carry_out(choice.plan, disk_limit, scratch, edit storage)) catch e {
+      :stopped(e)
+    }
+
     storage.discard()
 
     // The message may say where finished files are, so it's printed while signals are still caught.

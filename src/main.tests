@@ -294,3 +294,64 @@ test "a disk limit has to be a size" {
       == refused_with("\"{text}\" isn't a size up to 64P, such as 4096, 600M or 1.5G")
   })
 }
+
+test "a deleted stream gives its room back, and another may outgrow its estimate if the total fits" {
+  with_tool(() => {
+    for (line, output) in [("count", "1"), ("head", "1234"), ("sign", "1234goodbye\n")] {
+      register(line, Script { steps: [:read_to_end, :stdout(output)] })
+    }
+
+    limit = each(16, 15)
+    result = run_command(
+      "--disk-limit {limit} --upload-size 10 --measure length --reads upload --run count"
+        + " --step short --reads upload --needs length --size 4 --run head"
+        + " --measure cut --reads short --run count"
+        + " --step episode --reads short --needs cut --size 8 --deliver out --run sign",
+      input: "123456789\n",
+    )
+    if limit == 16 {
+      expect result.stdout.contains("estimated peak disk use: 14 B\n")
+      expect result.stdout.ends_with("peak parked: 14 bytes\npeak disk use: 16 bytes\n")
+      expect result.exit_code == 0 and read_file("out") == "1234goodbye\n"
+    } else {
+      expect result == over_limit("episode") and read_file("out") is none and drafts() == []
+    }
+  })
+}
+
+fn over_limit(stream: Str) -> CommandResult {
+  CommandResult {
+    exit_code: 1,
+    stderr: "readonce: can't write {stream} to disk: that would pass --disk-limit\n",
+  }
+}
+
+test "a limit of 0 allows streams that stay in pipes or are empty" {
+  with_tool(() => {
+    register_leveling()
+    job = "--disk-limit 0 --upload-size 0 --measure a --reads upload --run peak"
+    expect run_command(job, input: "mp3").exit_code == 0
+
+    parking = "{job} --measure b --reads upload --needs a --run peak"
+    expect run_command(parking, input: "").exit_code == 0
+    expect run_command(parking, input: "m") == over_limit("upload")
+  })
+}
+
+// The disk has just the limit's room, so a write that passed it would fail with another message.
+test "streams that are written at the same time stay within the limit together" {
+  with_tool(() => {
+    register("drip", Script { steps: [:stdout("12"), :sleep(1s), :stdout("345"), :read_to_end] })
+    names = ["a", "b", "c"]
+    limit = each(0..=15)
+    steps = names.map(name => "--step {name} --reads upload --size 0 --run drip --deliver {name}")
+    main_host().edit_disk(disk => disk.free_bytes = limit)
+    result = run_command("--disk-limit {limit} {steps.join(" ")}")
+    if limit == 15 {
+      expect result.exit_code == 0 and result.stdout.ends_with("peak disk use: 15 bytes\n")
+    } else {
+      expect names.any(name => result == over_limit(name))
+      expect drafts() == [] and names.all(name => read_file(name) is none)
+    }
+  })
+}

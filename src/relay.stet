@@ -7,12 +7,16 @@ import net
 import tasks
 import ./jams { Jams, Readers }
 import ./process { Arrival, Interrupted, Process, StepFailed }
+import ./room { Room }
 
 // `file` is a stream that was made in an earlier round.
 pub type Source = upload | command(read Process) | file(read io.File)
 
 // The pipe to one reader, and that reader's step.
 pub data Outlet { pipe: net.ConnId, step: Size }
+
+// The stream's file would have passed the disk limit.
+pub data OverLimit {}
 
 // How long a jam may stand still before more of its stream is held in memory.
 const patience = 250ms
@@ -80,6 +84,14 @@ pub fn relay(stream: Size, source: Source, file: read io.File?, outlets: [Outlet
     io.File.write_at.calls.size == pieces_received() and io.File.write_at never failed
   }
 
+  // Nothing is written until there's room for it, and it only gives up if there's none.
+  claim before io.File.write_at(_, at, bytes) {
+    last Room.reserve(asked, length) returned true and asked == stream and length == at + bytes.size
+  }
+
+  claim before Room.reserve(asked, length) { asked == stream and length == received().size }
+  claim if fails OverLimit { Room.reserve returned false }
+
   var state = Relay { readers: outlets.map(outlet => Reader { outlet }) }
   loop {
     invariant file is none or io.File.write_at.calls.size == pieces_received()
@@ -106,7 +118,11 @@ pub fn relay(stream: Size, source: Source, file: read io.File?, outlets: [Outlet
 
     match state.wait(stream, source) else continue {
       :bytes(bytes) => {
-        if file is some(kept) { kept.write_at(state.position, bytes) }
+        if file is some(kept) {
+          if not Room.reserve(stream, state.position + bytes.size) { fail OverLimit {} }
+          kept.write_at(state.position, bytes)
+        }
+
         state.add(bytes)
       }
       :end => state.has_ended = true

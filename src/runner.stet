@@ -7,7 +7,8 @@ import ./jams { Jams, Pipes }
 import ./job { Step }
 import ./plan { Plan }
 import ./process { Measurement, Process, StepFailed }
-import ./relay { Outlet, relay }
+import ./relay { Outlet, OverLimit, relay }
+import ./room { Room }
 import ./storage { Storage }
 
 // Both are by step.
@@ -73,9 +74,18 @@ pub fn run(plan: Plan, edit storage: Storage) -> List<Measurement> {
     run_round(plan, round, storage, edit measurements)
     storage.record_usage()
     storage.release(plan, round)
+    give_room_back(plan, storage)
   }
 
   measurements.values()
+}
+
+fn give_room_back(plan: Plan, storage: Storage) {
+  claim before Room.give_back(stream) { storage.file(stream) is none }
+
+  for id in 0..plan.job.steps.size {
+    if storage.file(id) is none { Room.give_back(id) }
+  }
 }
 
 // Returns once every command of the round has exited. If one fails, the others are stopped.
@@ -303,7 +313,15 @@ fn carry(plan: Plan, round: Size, flow: Flow, processes: Processes, storage: Sto
     } else {
       relay(id, :command(processes[id]), storage.file(id), flow.outlets)
     }
-  } catch io.Error(e) {
-    fail StepFailed { message: "can't write {step.name} to disk: {e.reason}" }
+  } catch e {
+    match e {
+      io.Error(problem) => fail unwritable(step, "{problem.reason}")
+      OverLimit(_) => fail unwritable(step, "that would pass --disk-limit")
+      else => fail e
+    }
   }
+}
+
+fn unwritable(step: Step, reason: Str) -> StepFailed {
+  StepFailed { message: "can't write {step.name} to disk: {reason}" }
 }
