@@ -21,6 +21,7 @@ type StepOption =
   | needs(Text)        // a measurement to wait for, which the command gets as $NAME
   | size(Text)         // an estimate of the stream's size, by default its largest input's
   | deliver(cli.File)  // save the stream as FILE, once every step has succeeded
+  | repeatable         // the command may run more than once, to save parking its stream
 
 Options is cli.Cli {
   upload_size as "--upload-size SIZE"
@@ -85,6 +86,7 @@ spec fn has_option(declaration: Declaration, option: StepOption) -> Bool {
     :needs(measure) => declaration.needs.has(measure)
     :size(_) => declaration.size is not none
     :deliver(file) => declaration.destination is some(path) and identical(path, file.path())
+    :repeatable => declaration.is_repeatable
   }
 }
 
@@ -97,7 +99,7 @@ spec fn has_options(declarations: [Declaration], options: [StepOption]) -> Bool 
     and every number, each in declarations { each.reads == reads_of(options, number) }
 }
 
-// Whether each measurement and destination comes from one of that step's own options.
+// Whether each measurement, destination and mark comes from one of that step's own options.
 spec fn has_no_extras(declarations: [Declaration], options: [StepOption]) -> Bool {
   every number, each in declarations {
     every name in each.needs {
@@ -111,6 +113,9 @@ spec fn has_no_extras(declarations: [Declaration], options: [StepOption]) -> Boo
             and option is :deliver(file)
             and identical(path, file.path())
         }
+      }
+      and if each.is_repeatable {
+        any at, option in options { is_for_step(options, at, number) and option is :repeatable }
       }
   }
 }
@@ -152,6 +157,7 @@ fn declarations_in(options: [StepOption]) -> List<Declaration> {
       :step(_) | :measure(_) => {}
       :reads(stream) => current.reads.push(stream)
       :needs(measure) => current.needs.push_unique(measure)
+      :repeatable => current.is_repeatable = true
       :run(command) => {
         if current.command is not none { fail repeated(current, "--run") }
         current.command = command

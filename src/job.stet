@@ -23,6 +23,7 @@ pub data Declaration {
   needs: List<Text> = [],
   size: Size? = none,
   destination: Path? = none,
+  is_repeatable: Bool = false,
 }
 
 // The upload counts as a step, whose stream comes from standard input.
@@ -37,6 +38,7 @@ pub data Step {
   needs: List<Size>,
   size: Size,
   destination: Path?,
+  is_repeatable: Bool,
 }
 
 pub type Job { pub readonly steps: List<Step> }
@@ -116,6 +118,7 @@ pub fn Job.new(upload_size: Size, declarations: [Declaration]) -> Job {
       needs: resolve(declaration.needs, measures),
       size: if declaration.output is :stream { estimate } else { 0 },
       destination: declaration.destination,
+      is_repeatable: declaration.is_repeatable,
     }
 
     match declaration.output {
@@ -139,6 +142,7 @@ fn upload_step(size: Size) -> Step {
     needs: [],
     size,
     destination: none,
+    is_repeatable: false,
   }
 }
 
@@ -160,6 +164,10 @@ fn check_alone(declaration: Declaration) {
   if declaration.output is :measurement {
     if declaration.size is not none or declaration.destination is not none {
       fail refusal("{name} is a measurement, so it has no size and can't be delivered")
+    }
+
+    if declaration.is_repeatable {
+      fail refusal("{name} is a measurement, so it can't be --repeatable")
     }
   }
 }

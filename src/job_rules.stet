@@ -8,6 +8,7 @@ spec fn is_upload(step: Step) -> Bool {
     and step.reads.is_empty()
     and step.needs.is_empty()
     and step.destination is none
+    and not step.is_repeatable
 }
 
 spec fn has_step_for(steps: [Step], declaration: Declaration) -> Bool {
@@ -21,6 +22,7 @@ spec fn is_as_declared(steps: [Step], step: Step, declaration: Declaration) -> B
     and declaration.command == line
     and step.output == declaration.output
     and identical(step.destination, declaration.destination)
+    and step.is_repeatable == declaration.is_repeatable
     and stand_for(steps, step.reads, declaration.reads, :stream)
     and stand_for(steps, step.needs, declaration.needs, :measurement)
 }
@@ -47,7 +49,9 @@ spec fn is_runnable(declaration: Declaration) -> Bool {
     and not line.is_blank()
     and declaration.reads.size <= 64
     and (declaration.output is :stream
-      or (declaration.size is none and declaration.destination is none))
+      or (declaration.size is none
+        and declaration.destination is none
+        and not declaration.is_repeatable))
 }
 
 spec fn has_distinct_names(declarations: [Declaration]) -> Bool {

@@ -355,3 +355,13 @@ test "streams that are written at the same time stay within the limit together" 
     }
   })
 }
+
+test "only a stream's step can be marked repeatable" {
+  with_tool(() => {
+    expect run_command("--dry-run {leveling} --repeatable --repeatable")
+      == run_command("--dry-run {leveling}")
+    expect run_command("--repeatable {leveling}") == refused_with("begin with --step or --measure")
+    expect run_command("--measure a --reads upload --run a --repeatable")
+      == refused_with("a is a measurement, so it can't be --repeatable")
+  })
+}
