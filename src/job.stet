@@ -41,6 +41,11 @@ pub data Step {
   is_repeatable: Bool,
 }
 
+// A delivered step runs once, even if it's marked.
+pub fn Step.can_repeat(self) -> Bool {
+  @is_repeatable and @output is :stream and @destination is none
+}
+
 pub type Job { pub readonly steps: List<Step> }
   claim is_well_formed(@steps)
   claim @steps.all_distinct(step => step.name)

@@ -1,17 +1,20 @@
 // A plan gives each step a round. The steps of one round run at the same time, joined by pipes, and
-// a stream that's read in a later round is kept on disk until then. Rounds are numbered from 0.
+// a stream that's read in a later round is kept on disk until then, unless its step is repeated
+// there. Rounds are numbered from 0.
 import ./job { Job, Step }
 
-// Each list has an item for each step. `last_rounds` is the last round that makes or reads the
-// step's stream.
+// Each list has an item for each step. `rounds` is the round of its first run, and `reruns` those
+// of any others. `last_rounds` is the last round that makes or reads the step's stream.
 pub type Plan {
   pub readonly job: Job,
   pub readonly rounds: List<Size>,
+  pub readonly reruns: List<List<Size>>,
   pub readonly last_rounds: List<Size>,
 }
   claim is_schedule(@job.steps, @rounds)
-  claim outlasts_readers(@job.steps, @rounds, @last_rounds)
-  claim ends_with_readers(@job.steps, @rounds, @last_rounds)
+  claim follow_readers(@job.steps, @rounds, @reruns, 0)
+  claim outlasts_readers(@job.steps, @rounds, @reruns, @last_rounds)
+  claim ends_with_readers(@job.steps, @rounds, @reruns, @last_rounds)
 
 // No step runs before the streams that it reads, and each runs after the measurements it needs.
 pub spec fn is_schedule(steps: [Step], rounds: [Size]) -> Bool {
@@ -23,30 +26,98 @@ pub spec fn is_ready(step: Step, rounds: [Size], round: Int) -> Bool {
     and every measure in step.needs { measure < rounds.size and rounds[measure] < round }
 }
 
-spec fn outlasts_readers(steps: [Step], rounds: [Size], last_rounds: [Size]) -> Bool {
-  rounds.size == steps.size and last_rounds.size == steps.size and every id, step in steps {
-    every stream in step.reads { stream < steps.size and rounds[id] <= last_rounds[stream] }
+spec fn has_run(rounds: [Size], reruns: [List<Size>], id: Int, round: Size) -> Bool {
+  rounds.get(id) == round or (reruns.get(id) is some(later) and later.has(round))
+}
+
+spec fn is_read_in(
+  steps: [Step],
+  rounds: [Size],
+  reruns: [List<Size>],
+  stream: Size,
+  round: Size,
+) -> Bool {
+  any id, step in steps {
+    step.reads.has(stream) and has_run(rounds, reruns, id, round)
   }
 }
 
-spec fn ends_with_readers(steps: [Step], rounds: [Size], last_rounds: [Size]) -> Bool {
-  rounds.size == steps.size
-    and last_rounds.size == steps.size
-    and every stream, last in last_rounds {
-      last == rounds[stream]
-        or any id, step in steps { rounds[id] == last and step.reads.has(stream) }
+// Whether each step from `first` on runs once, or may be repeated and runs just when it's read.
+spec fn follow_readers(steps: [Step], rounds: [Size], reruns: [List<Size>], first: Int) -> Bool {
+  rounds.size == steps.size and reruns.size == steps.size and every id, step in steps {
+    if id >= first and not reruns[id].is_empty() {
+      step.is_repeatable
+        and step.output is :stream
+        and step.destination is none
+        and every round in reruns[id] { round > rounds[id] }
+        and every round: Size {
+          has_run(rounds, reruns, id, round) == is_read_in(steps, rounds, reruns, id, round)
+        }
     }
+  }
+}
+
+spec fn outlasts_readers(
+  steps: [Step],
+  rounds: [Size],
+  reruns: [List<Size>],
+  last_rounds: [Size],
+) -> Bool {
+  last_rounds.size == steps.size and every stream, last in last_rounds {
+    every round: Size {
+      if is_read_in(steps, rounds, reruns, stream, round) { round <= last }
+    }
+  }
+}
+
+spec fn ends_with_readers(
+  steps: [Step],
+  rounds: [Size],
+  reruns: [List<Size>],
+  last_rounds: [Size],
+) -> Bool {
+  every stream, last in last_rounds {
+    rounds.get(stream) == last or is_read_in(steps, rounds, reruns, stream, last)
+  }
 }
 
 pub spec fn is_no_later(rounds: [Size], limits: [Size]) -> Bool {
   rounds.size <= limits.size and every id, round in rounds { round <= limits[id] }
 }
 
-// `not_before` holds the first steps back, as for `schedule`. Any list gives a valid plan.
-pub fn Plan.new(take job: Job, not_before: [Size] = []) -> Plan {
+// `not_before` holds the first steps back, as for `schedule`, and `repeated` lists the steps to
+// repeat where that's allowed. Any lists give a valid plan.
+pub fn Plan.new(take job: Job, not_before: [Size] = [], repeated: [Size] = []) -> Plan {
+  claim if repeated.is_empty() {
+    every later in result.reruns { later.is_empty() }
+  }
+
   rounds = schedule(job, not_before)
-  last_rounds = find_last_rounds(job, rounds)
-  Plan { job, rounds, last_rounds }
+  reruns = find_reruns(job, rounds, repeated)
+  last_rounds = find_last_rounds(job, last_runs(rounds, reruns))
+  Plan { job, rounds, reruns, last_rounds }
+}
+
+// A step that nothing reads in its own round isn't repeated, since that run would be for nothing.
+fn find_reruns(job: Job, rounds: [Size], repeated: [Size]) -> List<List<Size>> {
+  proved require is_schedule(job.steps, rounds)
+  claim follow_readers(job.steps, rounds, result, 0)
+
+  var reruns = List.filled(rounds.size, List<Size>())
+  var read_in = List.filled(rounds.size, Set<Size>())
+  for id, step in reverse job.steps {
+    if step.can_repeat() and repeated.has(id) and read_in[id].has(rounds[id]) {
+      reruns[id] = read_in[id].keys().filter(round => round != rounds[id])
+    }
+
+    for stream in step.reads { read_in[stream].extend([rounds[id]] + reruns[id]) }
+  }
+
+  reruns
+}
+
+fn last_runs(rounds: [Size], reruns: [List<Size>]) -> List<Size> {
+  List.filled_by(rounds.size, id => reruns[id].max() else rounds[id])
 }
 
 // Gives each step the first round in which it can run, or its round in `not_before` if it has a
@@ -79,10 +150,11 @@ fn first_round(step: Step, rounds: [Size]) -> Size {
   round
 }
 
+// `rounds` has each step's last run.
 pub fn find_last_rounds(job: Job, rounds: [Size]) -> List<Size> {
   require rounds.size == job.steps.size
-  claim outlasts_readers(job.steps, rounds, result)
-  claim ends_with_readers(job.steps, rounds, result)
+  claim outlasts_readers(job.steps, rounds, [], result)
+  claim ends_with_readers(job.steps, rounds, [], result)
 
   var last_rounds = copy rounds
   for id, step in job.steps {
@@ -98,19 +170,31 @@ pub fn Plan.round_count(self) -> Size {
   (@rounds.max() else return 0) + 1
 }
 
+pub fn Plan.is_repeated(self, id: Size) -> Bool { not @reruns[id].is_empty() }
+
+pub spec fn Plan.has_run(self, id: Int, round: Size) -> Bool {
+  has_run(@rounds, @reruns, id, round)
+}
+
+pub fn Plan.runs_in(self, id: Size, round: Size) -> Bool {
+  claim result == @has_run(id, round)
+
+  @rounds[id] == round or @reruns[id].has(round)
+}
+
 pub fn Plan.steps_in(self, round: Size) -> List<Size> {
-  claim every id in result { id < @rounds.size and @rounds[id] == round }
+  claim every id in result { id < @rounds.size and @has_run(id, round) }
   claim every j, id in result {
     every i in 0..j { result[i] < id }
   }
 
   claim every id in 0..@rounds.size {
-    if @rounds[id] == round { result.has(id) }
+    if @has_run(id, round) { result.has(id) }
   }
 
   var ids = List<Size>()
-  for id, each in @rounds {
-    if each == round { ids.push(id) }
+  for id in 0..@rounds.size {
+    if @runs_in(id, round) { ids.push(id) }
   }
 
   ids
@@ -121,15 +205,19 @@ pub fn needs_parking(step: Step, round: Size, last_round: Size) -> Bool {
   round < last_round and step.destination is none
 }
 
+// Whether some run reads the stream in a round after its own, and which doesn't make it again.
 pub spec fn Plan.is_read_later(self, stream: Size) -> Bool {
-  stream < @rounds.size
-    and any id, step in @job.steps { step.reads.has(stream) and @rounds[id] > @rounds[stream] }
+  stream < @rounds.size and any round: Size {
+    round > @rounds[stream]
+      and is_read_in(@job.steps, @rounds, @reruns, stream, round)
+      and not @has_run(stream, round)
+  }
 }
 
 pub fn Plan.is_parked(self, id: Size) -> Bool {
   claim result == (@is_read_later(id) and @job.steps[id].destination is none)
 
-  needs_parking(@job.steps[id], @rounds[id], @last_rounds[id])
+  not @is_repeated(id) and needs_parking(@job.steps[id], @rounds[id], @last_rounds[id])
 }
 
 // Estimated bytes: the most that are parked at once, and all that are ever parked.
@@ -154,7 +242,10 @@ pub fn estimate_parking(job: Job, rounds: [Size], last_rounds: [Size]) -> Parkin
   Parking { peak, total }
 }
 
-pub fn Plan.parking(self) -> Parking { estimate_parking(@job, @rounds, @last_rounds) }
+// Nothing reads a repeated step after its last run, so it counts for nothing.
+pub fn Plan.parking(self) -> Parking {
+  estimate_parking(@job, last_runs(@rounds, @reruns), @last_rounds)
+}
 
 // The estimated bytes in parked streams and drafts together, in the fullest round.
 pub fn Plan.disk_use(self) -> Int {

@@ -1,5 +1,5 @@
 import ./job { Declaration }
-import ./samples { delivered, measure, stream }
+import ./samples { delivered, measure, repeatable, stream }
 
 fn Plan.parked_names(self) -> List<Text> {
   var names = List<Text>()
@@ -70,4 +70,39 @@ test "disk use counts a draft from its round on, and a parked stream until its l
     Declaration { ..delivered("late", "early", "b"), size: Size(late) },
   ]))
   expect plan.disk_use() == expected
+}
+
+// Nothing reads `clean` in the second of its three rounds.
+fn cleaning() -> Job {
+  Job.new(50, [
+    repeatable(stream("pcm", "upload", size: 600)),
+    repeatable(stream("clean", "pcm")),
+    measure("peak", "clean"),
+    measure("gain", "", "peak"),
+    delivered("level", "clean", "gain"),
+  ])
+}
+
+test "a chain of repeated steps runs in just the rounds that read it, and only its input is parked" {
+  plan = Plan.new(cleaning(), repeated: [1, 2])
+  expect plan.steps_in(0) == [0, 1, 2, 3] and plan.steps_in(1) == [4]
+  expect plan.steps_in(2) == [1, 2, 5]
+  expect plan.parked_names() == ["upload"] and plan.last_rounds[0] == 2
+  expect plan.parking() == Parking { peak: 50, total: 50 } and plan.disk_use() == 650
+}
+
+test "a marked step that runs once is parked until the last run of its reader" {
+  plan = Plan.new(cleaning(), repeated: [2])
+  expect plan.parked_names() == ["pcm"] and plan.last_rounds[1] == 2
+}
+
+test "a step isn't repeated if it's unmarked or delivered, or its first run would go unread" {
+  job = Job.new(50, [
+    stream("plain", "upload"),
+    repeatable(delivered("saved", "upload")),
+    repeatable(stream("late", "upload")),
+    measure("peak", "plain saved"),
+    delivered("level", "plain saved late", "peak"),
+  ])
+  expect Plan.new(job, repeated: [0, 1, 2, 3, 4, 5]).steps_in(1) == [5]
 }

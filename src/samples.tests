@@ -14,3 +14,7 @@ pub fn delivered(name: Str, reads: Str, needs: Str = "") -> Declaration {
 pub fn measure(name: Str, reads: Str, needs: Str = "") -> Declaration {
   Declaration { ..stream(name, reads, needs), output: :measurement }
 }
+
+pub fn repeatable(take step: Declaration) -> Declaration {
+  Declaration { ..step, is_repeatable: true }
+}
