@@ -24,7 +24,7 @@ None.
 - Bash takes no startup file, function or option from the host: not `$BASH_ENV`, and not ~/.bashrc under ssh. The variables still reach the commands, and a line can `source` a file itself.
 - The upload is taken as it comes. A pipe looks finished even if its writer died.
 - Fewer rounds come first, then the smallest estimated peak of parked bytes, then the fewest runs, then the smallest total parked, and then the smallest sum of all runs' rounds.
-- The search for a plan stops after a fixed amount of work, about a second's, and as much again if steps are marked. It then uses the best that it found, which is no worse than the plan with no marks, and says so.
+- The search for a plan stops after a fixed amount of work, about a second's, and a few seconds' more if steps are marked. It then uses the best that it found, which is no worse than the plan with no marks, and says so.
 - A stream may outgrow its estimate. K, M and G are powers of 1,024.
 - `--disk-limit` doesn't change the plan. A job whose plan is estimated to pass it is refused, even if another plan would fit.
 - A write that would pass the limit isn't made, and fails the run. The message names the stream that was being written, which needn't be the one that outgrew its estimate.

@@ -365,3 +365,38 @@ test "only a stream's step can be marked repeatable" {
       == refused_with("a is a measurement, so it can't be --repeatable")
   })
 }
+
+const twice_measured = "--upload-size 60M --step pcm --reads upload --size 600M --repeatable"
+  + " --run decode --measure peak --reads pcm --run peak"
+  + " --step level --reads pcm --needs peak --repeatable --run level"
+  + " --measure top --reads level --run peak"
+  + " --step mp3 --reads level --needs top --size 60M --deliver out --run encode"
+
+fn set_up_twice_measured() {
+  register_leveling()
+  register("encode", Script { steps: [:read_to_end, :stdout("new")] })
+  write_file("out", "earlier")
+}
+
+test "a repeated step is named in each of its rounds, and each run gets all of its input" {
+  with_tool(() => {
+    set_up_twice_measured()
+    expect run_command("--disk-limit 120M {twice_measured}", input: "mp3").stdout == """
+      round 1: upload pcm peak
+        parks upload until round 3 ends: about 60.0 MiB
+      round 2: pcm level top
+      round 3: pcm level mp3
+      estimated peak parked: 60.0 MiB
+      estimated peak disk use: 120.0 MiB
+      measured peak: -3
+      measured top: -3
+      delivered out: 3 bytes
+      peak parked: 3 bytes
+      peak disk use: 6 bytes
+
+      """
+    expect started().join(" ") == "decode peak decode level peak decode level encode"
+    expect [0, 2, 5].all(n => Exec.stdin_of(n) == "mp3")
+    expect [3, 6].all(n => Exec.stdin_of(n) == "decoded") and read_file("out") == "new"
+  })
+}

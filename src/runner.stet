@@ -305,7 +305,7 @@ fn carry(plan: Plan, round: Size, flow: Flow, processes: Processes, storage: Sto
   id = flow.stream
   step = plan.job.steps[id]
   {
-    if plan.rounds[id] < round {
+    if not plan.runs_in(id, round) {
       file = storage.file(id) else panic("a stream is kept until its last round")
       relay(id, :file(file), none, flow.outlets)
     } else if step.source is :upload {

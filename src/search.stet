@@ -1,18 +1,18 @@
 // Chooses which streams to park. Holding a step back for a later round parks what it reads in place
 // of what it writes, so this searches the ways to hold steps back, by branch and bound. It only
 // proposes rounds: `Plan.new` makes a valid plan of whatever it's given.
-part search_rules
+part repeats, search_rules
 
 import ./job { Job }
 import ./plan { Plan, is_no_later, is_schedule }
 
-// The search can take exponential time, so it stops after this many looks at a step or one of its
+// Each search can take exponential time, so it stops after this many looks at a step or one of its
 // inputs, which is about a second.
 const default_effort = 300_000_000
 
-// Lower is better: the peak of parked bytes, then their total, then the sum of the steps' rounds.
-// The last keeps a step from being held back for nothing.
-type Cost = (Int, Int, Int)
+// Lower is better: the peak of parked bytes, then the number of runs, then the total parked, then
+// the sum of the runs' rounds. The last keeps a step from being held back for nothing.
+type Cost = (Int, Int, Int, Int)
 
 // `is_best` is false if the search was cut short, so that another plan may park less.
 pub data Choice { plan: Plan, is_best: Bool }
@@ -26,22 +26,45 @@ pub fn choose_plan(take job: Job, effort: Int = default_effort) -> Choice {
   // of the next one waits for a measurement that's taken in the first.
   claim every_round_waits(result.plan)
 
+  var choice = choose_single_runs(job, effort)
+  if choice.plan.round_count() > 1 and choice.plan.job.steps.any(step => step.can_repeat()) {
+    choice = add_repeats(choice.plan, effort)
+  }
+
+  proof fewest_rounds_all_wait(choice.plan)
+  choice
+}
+
+// The plan that the job would have with no marks.
+fn choose_single_runs(take job: Job, effort: Int) -> Choice {
+  claim identical(result.plan.job, old job)
+  claim has_fewest_rounds(result.plan)
+
   earliest = plan.schedule(job)
   var search = Search {
     job,
-    latest: latest_rounds(job, earliest.max() else 0),
+    latest: latest_rounds(job, not_after: List.filled(earliest.size, earliest.max() else 0)),
     may_wait: steps_that_may_wait(job),
     best: earliest,
     best_cost: least_cost(job, earliest, earliest),
-    effort_left: effort,
-    effort_per_try: job.steps.sum(step => 1 + step.reads.size + step.needs.size),
+    effort: Effort { left: effort, per_try: looks_per_pass(job) },
   }
 
   search.explore(earliest, 0)
-  chosen = Plan.new(search.job, not_before: search.best)
-  proof fewest_rounds_all_wait(chosen)
-  Choice { plan: chosen, is_best: not search.gave_up }
+  Choice {
+    plan: Plan.new(search.job, not_before: search.best),
+    is_best: not search.effort.is_spent,
+  }
 }
+
+type Effort { left: Int, per_try: Int, is_spent: Bool = false }
+
+fn Effort.spend(edit self) -> Bool {
+  if @left < @per_try { @is_spent = true } else { @left -= @per_try }
+  not @is_spent
+}
+
+fn looks_per_pass(job: Job) -> Int { job.steps.sum(step => 1 + step.reads.size + step.needs.size) }
 
 type Search {
   job: Job,
@@ -49,9 +72,7 @@ type Search {
   may_wait: List<Bool>,
   best: List<Size>,
   best_cost: Cost,
-  effort_left: Int,
-  effort_per_try: Int,
-  gave_up: Bool = false,
+  effort: Effort,
 }
   claim is_schedule(@job.steps, @latest) and is_no_later(@best, @latest)
 
@@ -74,14 +95,14 @@ fn Search.explore(edit self, rounds: [Size], settled: Size) {
   for round in rounds[id]..=@latest[id] {
     invariant every branch in branches { branch.round <= @latest[id] }
 
-    if not @spend_effort() { return }
+    if not @effort.spend() { return }
     held = @hold_back(rounds, id, round)
     branches.push(Branch { round, bound: least_cost(@job, held, held[..=id] + @latest[id + 1..]) })
   }
 
   // The most promising go first, so that a good plan is found early and rules out the others.
   for branch in branches.sorted_by(each => each.bound) {
-    if branch.bound >= @best_cost or not @spend_effort() { return }
+    if branch.bound >= @best_cost or not @effort.spend() { return }
     @explore(@hold_back(rounds, id, branch.round), id + 1)
   }
 }
@@ -102,22 +123,24 @@ fn Search.hold_back(self, rounds: [Size], id: Size, round: Size) -> List<Size> {
   plan.schedule(@job, not_before: rounds[..id] + [round])
 }
 
-fn Search.spend_effort(edit self) -> Bool {
-  if @effort_left < @effort_per_try { @gave_up = true } else { @effort_left -= @effort_per_try }
-  not @gave_up
+fn cost_of(chosen: Plan) -> Cost {
+  parking = chosen.parking()
+  runs = chosen.rounds + chosen.reruns.flat_map(later => later)
+  (parking.peak, runs.size, parking.total, runs.sum())
 }
 
 // No plan whose rounds lie between `earliest` and `latest` costs less than this.
 fn least_cost(job: Job, earliest: [Size], latest: [Size]) -> Cost {
   parking = plan.estimate_parking(job, latest, plan.find_last_rounds(job, earliest))
-  (parking.peak, parking.total, earliest.sum())
+  (parking.peak, earliest.size, parking.total, earliest.sum())
 }
 
-// The last round that each step can have without adding a round to the plan.
-fn latest_rounds(job: Job, final_round: Size) -> List<Size> {
-  claim is_schedule(job.steps, result) and every round in result { round <= final_round }
+// The last round that each step can have, if none is to be later than its round in `not_after`.
+fn latest_rounds(job: Job, not_after: [Size]) -> List<Size> {
+  require not_after.size == job.steps.size
+  claim is_schedule(job.steps, result) and is_no_later(result, not_after)
 
-  var latest = List.filled(job.steps.size, final_round)
+  var latest = copy not_after
   for id, step in reverse job.steps {
     for at, stream in step.reads {
       invariant every each in step.reads[..at] { latest[each] <= latest[id] }
@@ -126,7 +149,7 @@ fn latest_rounds(job: Job, final_round: Size) -> List<Size> {
     }
 
     for at, measure in step.needs {
-      invariant is_settled_from(job, latest, id + 1, final_round)
+      invariant is_settled_from(job, latest, id + 1, not_after)
       invariant every each in step.reads { latest[each] <= latest[id] }
       invariant every each in step.needs[..at] { latest[each] < latest[id] }
 

@@ -1,6 +1,6 @@
 import random
 import ./job { Declaration }
-import ./samples { delivered, measure, stream }
+import ./samples { delivered, measure, repeatable, stream }
 
 fn Choice.round_of(self, name: Str) -> Size {
   @plan.rounds[@plan.job.steps.find_where(step => step.name == name) else panic("no such step")]
@@ -52,8 +52,8 @@ test "a show with thirty formats is planned exactly" {
   expect choice.is_best and choice.plan.parking().peak == 50
 }
 
-// Each step takes its inputs from earlier ones.
-fn random_job(seed: Int, max_steps: Int = 7) -> Job {
+// Each step takes its inputs from earlier ones. With `has_marks`, it's the same job but for those.
+fn random_job(seed: Int, has_marks: Bool, max_steps: Int = 7) -> Job {
   var rng = random.new(seed), declarations = List<Declaration>()
   var streams: List<Text> = ["upload"], measures = List<Text>()
   for i in 0..1 + rng.below(max_steps) {
@@ -77,64 +77,187 @@ fn random_job(seed: Int, max_steps: Int = 7) -> Job {
     }
   }
 
+  upload_size = Size(rng.below(10))
+  for edit each in declarations {
+    each.is_repeatable = has_marks and each.output is :stream and rng.below(4) > 0
+  }
+
+  Job.new(upload_size, declarations)
+}
+
+// A job that has several rounds, whose streams are often read in more than one of them.
+fn busy_job(seed: Int, stream_count: Int, round_count: Int, are_all_marked: Bool = false) -> Job {
+  var rng = random.new(seed), declarations = List<Declaration>(), streams: List<Text> = ["upload"]
+  for i in 0..stream_count {
+    reads = if i == 0 { "upload" } else { some_of(streams, rng.below(3), edit rng) }
+    step = stream("s{i}", reads, size: Size(rng.below(10)))
+    declarations.push(if are_all_marked or rng.below(4) > 0 { repeatable(step) } else { step })
+    streams.push("s{i}")
+  }
+
+  for i in 0..round_count {
+    reads = some_of(streams, rng.below(4), edit rng)
+    declarations.push(measure("m{i}", reads, if i == 0 { "" } else { "m{i - 1}" }))
+  }
+
+  // These often have a choice of rounds.
+  read = declarations.flat_map(each => each.reads)
+  for name in streams.filter(each => not read.has(each) or rng.below(4) == 0) {
+    wait = rng.below(round_count)
+    declarations.push(delivered("{name}_out", name, if wait == 0 { "" } else { "m{wait - 1}" }))
+  }
+
   Job.new(Size(rng.below(10)), declarations)
 }
 
-// Every way to give the steps rounds below `count`, with each step's inputs ready in time.
-fn all_schedules(job: Job, count: Int) -> List<List<Size>> {
-  var found: List<List<Size>> = [[]]
+fn some_of(names: [Text], count: Int, edit rng: random.Rng) -> Text {
+  List.filled_by(count, _ => names[rng.below(names.size)]).join(" ")
+}
+
+// For each step, the rounds that it runs in, in order.
+type Runs = List<List<Size>>
+
+fn runs_of(chosen: Plan) -> Runs {
+  var runs = List.filled(chosen.job.steps.size, List<Size>())
+  for round in 0..chosen.round_count() {
+    for id in chosen.steps_in(round) { runs[id].push(round) }
+  }
+
+  runs
+}
+
+fn rounds_reading(job: Job, runs: Runs, id: Size) -> Set<Size> {
+  var rounds = Set<Size>()
+  for reader, step in job.steps {
+    if step.reads.has(id) { rounds.extend(runs[reader]) }
+  }
+
+  rounds
+}
+
+// Every way to run the steps in rounds below `count`, with each step's inputs ready in time.
+fn all_schedules(job: Job, count: Int) -> List<Runs> {
+  var subsets: List<List<Size>> = [[]]
+  for round in 0..count { subsets += subsets.map(rounds => rounds + [round]) }
+
+  var found: List<Runs> = [[]]
   for step in job.steps {
-    var longer = List<List<Size>>()
-    for rounds in found {
-      for round in 0..count {
-        is_ready =
-          step.reads.all(i => rounds[i] <= round) and step.needs.all(i => rounds[i] < round)
-        if is_ready { longer.push(rounds + [round]) }
+    var longer = List<Runs>()
+    for runs in found {
+      for rounds in subsets[1..] {
+        is_allowed = rounds.size == 1 or (step.is_repeatable and step.destination is none)
+        is_ready = step.reads.all(i => runs[i][0] <= rounds[0])
+          and step.needs.all(i => runs[i][0] < rounds[0])
+        has_inputs =
+          step.reads.all(i => runs[i].size == 1 or rounds.all(round => runs[i].has(round)))
+        if is_allowed and is_ready and has_inputs { longer.push(runs + [rounds]) }
       }
     }
 
     found = longer
   }
 
-  found
+  found.filter(runs => has_no_idle_repeat(job, runs))
 }
 
-// Plays the rounds through, and sees what's on the disk in each.
-fn model_cost(job: Job, rounds: [Size], count: Int) -> Cost {
-  var peak = 0, ever_parked = Set<Int>()
-  for now in 0..count {
-    var held = 0
-    for id, step in job.steps {
-      if rounds[id] > now or step.destination is not none { continue }
-      var is_awaited = false
-      for reader, other in job.steps {
-        if other.reads.has(id) and rounds[reader] > rounds[id] and rounds[reader] >= now {
-          is_awaited = true
-        }
-      }
+fn has_no_idle_repeat(job: Job, runs: Runs) -> Bool {
+  every id, rounds in runs {
+    rounds.size == 1 or Set.of(rounds) == rounds_reading(job, runs, id)
+  }
+}
 
-      if is_awaited {
+// Plays the rounds through, and sees what's on the disk in each. Returns the cost and the disk use.
+fn model_cost(job: Job, runs: Runs, count: Int) -> (Cost, Int) {
+  var peak = 0, disk_use = 0, ever_parked = Set<Int>()
+  for now in 0..count {
+    var held = 0, drafted = 0
+    for id, step in job.steps {
+      [made] = runs[id] else continue
+      if made > now { continue }
+      if step.destination is not none {
+        drafted += step.size
+      } else if rounds_reading(job, runs, id).any(round => round > made and round >= now) {
         held += step.size
         ever_parked.add(id)
       }
     }
 
     peak = max(peak, held)
+    disk_use = max(disk_use, held + drafted)
   }
 
-  (peak, ever_parked.keys().sum(id => job.steps[id].size), rounds.sum())
+  total = ever_parked.keys().sum(id => job.steps[id].size)
+  ((peak, runs.sum(rounds => rounds.size), total, runs.sum(rounds => rounds.sum())), disk_use)
 }
 
-test "no plan has fewer rounds, and none with as few costs less" (seed: Int) {
-  job = random_job(seed)
+fn expect_best_plan(job: Job) {
   choice = choose_plan(job)
   count = choice.plan.round_count()
   expect choice.is_best and all_schedules(job, count - 1).is_empty()
 
-  cost = model_cost(job, choice.plan.rounds, count)
-  expect all_schedules(job, count).all(rounds => cost <= model_cost(job, rounds, count))
-  expect choice.plan.parking().peak == cost.0
-  if job.steps.all(step => step.needs.is_empty()) { expect count == 1 and cost.1 == 0 }
+  schedules = all_schedules(job, count)
+  (cost, disk_use) = model_cost(job, runs_of(choice.plan), count)
+  expect schedules.has(runs_of(choice.plan))
+  expect schedules.all(runs => cost <= model_cost(job, runs, count).0)
+  expect choice.plan.parking().peak == cost.0 and choice.plan.disk_use() == disk_use
+  if job.steps.all(step => step.needs.is_empty()) { expect count == 1 and cost.2 == 0 }
+}
+
+test "no plan has fewer rounds, and none with as few costs less" (seed: Int) {
+  for has_marks in [false, true] { expect_best_plan(random_job(seed, has_marks)) }
+}
+
+test "no way of repeating steps costs less" (seed: Int) {
+  expect_best_plan(busy_job(seed, stream_count: 4, round_count: 3))
+  expect_best_plan(busy_job(seed, stream_count: 2, round_count: 5))
+}
+
+test "a dozen marked steps in three rounds are planned exactly" (seed: Int) {
+  expect choose_plan(busy_job(seed, stream_count: 12, round_count: 3, are_all_marked: true)).is_best
+}
+
+test "a dozen marked tracks are planned exactly, though every step around them has a choice" {
+  var declarations = List<Declaration>(), heard = "", mixed = ""
+  for i in 0..12 {
+    declarations.push(repeatable(stream("pcm{i}", "upload", size: 600)))
+    declarations.push(stream("heard{i}", "pcm{i}"))
+    declarations.push(stream("mixed{i}", "pcm{i}"))
+    declarations.push(measure("length{i}", "pcm{i}", "peak"))
+    heard.add(" heard{i}")
+    mixed.add(" mixed{i}")
+  }
+
+  declarations += [
+    measure("peak", heard),
+    measure("gain", "", "peak"),
+    delivered("mix", mixed, "gain"),
+  ]
+  choice = choose_plan(Job.new(5000, declarations))
+  expect choice.is_best and choice.plan.parking().peak == 5000
+
+  // A measurement waits for the last round, so that its track isn't decoded a third time.
+  expect choice.round_of("length0") == 2 and choice.plan.steps_in(1).size == 1
+}
+
+test "a step can be repeated in a hundred rounds" {
+  var declarations: List<Declaration> = [
+    repeatable(stream("pcm", "upload", size: 600)),
+    measure("m0", "pcm"),
+  ]
+  for i in 1..100 { declarations.push(measure("m{i}", "pcm", "m{i - 1}")) }
+  choice = choose_plan(Job.new(50, declarations))
+  expect choice.is_best and runs_of(choice.plan)[1].size == 100
+}
+
+test "wherever the search stops, marks don't make the plan worse" (seed: Int) {
+  job = random_job(seed, has_marks: true, max_steps: 16)
+  unmarked = random_job(seed, has_marks: false, max_steps: 16)
+  for effort in 0..20_000 by 500 {
+    (chosen, plain) = (choose_plan(job, effort).plan, choose_plan(unmarked, effort).plan)
+    count = plain.round_count()
+    expect chosen.round_count() == count
+    expect model_cost(job, runs_of(chosen), count).0 <= model_cost(job, runs_of(plain), count).0
+  }
 }
 
 // The steps that streams join to `start`, whichever way they flow.
@@ -159,11 +282,13 @@ fn has_reason_to_park(chosen: Plan, parked: Size) -> Bool {
 }
 
 test "wherever the search stops, a stream isn't parked for an unrelated step's sake" (seed: Int) {
-  job = random_job(seed, max_steps: 16)
-  for effort in 0..2000 by 50 {
-    chosen = choose_plan(job, effort).plan
-    for id in 0..job.steps.size {
-      if chosen.is_parked(id) { expect has_reason_to_park(chosen, id) }
+  for (has_marks, stride) in [(false, 50), (true, 500)] {
+    job = random_job(seed, has_marks, max_steps: 16)
+    for strides in 0..40 {
+      chosen = choose_plan(job, effort: strides * stride).plan
+      for id in 0..job.steps.size {
+        if chosen.is_parked(id) { expect has_reason_to_park(chosen, id) }
+      }
     }
   }
 }

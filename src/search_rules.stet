@@ -24,10 +24,10 @@ spec fn waits_for_previous(chosen: Plan, round: Int) -> Bool {
   }
 }
 
-// Whether no step is after `final_round`, and those from `first` on have their inputs in time.
-spec fn is_settled_from(job: Job, rounds: [Size], first: Int, final_round: Int) -> Bool {
-  rounds.size == job.steps.size and every id, step in job.steps {
-    rounds[id] <= final_round and if id >= first { plan.is_ready(step, rounds, rounds[id]) }
+// Whether no step is after its limit, and those from `first` on have their inputs in time.
+spec fn is_settled_from(job: Job, rounds: [Size], first: Int, limits: [Size]) -> Bool {
+  rounds.size == job.steps.size and is_no_later(rounds, limits) and every id, step in job.steps {
+    if id >= first { plan.is_ready(step, rounds, rounds[id]) }
   }
 }
 
