@@ -9,6 +9,7 @@ import sockets
 import system
 import tasks
 import ./arguments
+import ./checksums { Checksums, FirstRuns }
 import ./job
 import ./plan { Plan }
 import ./process
@@ -88,6 +89,10 @@ claim before Ledger.new(limit) {
 claim never uses Room.reserve except [relay.relay]
 claim never uses Room.give_back except [runner.give_room_back]
 
+// Every run of a repeated step is compared with the same record, which only the relay adds to.
+claim before FirstRuns.new() { not FirstRuns.new called }
+claim never uses Checksums except [relay.relay]
+
 // The exit codes, apart from 0.
 const failed: u8 = 1
 const refused: u8 = 2  // The upload hasn't been read.
@@ -121,7 +126,10 @@ fn carry_out(plan: Plan, disk_limit: Size?, scratch: Path, edit storage: Storage
 
   storage.prepare(plan, scratch) catch e { fail Stopped { exit_code: refused, message: e.message } }
   {
-    measurements = with Room = Ledger.new(disk_limit) { runner.run(plan, edit storage) }
+    measurements = with Room = Ledger.new(disk_limit), Checksums = FirstRuns.new() {
+      runner.run(plan, edit storage)
+    }
+
     storage.sync_drafts()
 
     // Syncing may have been slow, and this is the last chance to heed a signal.

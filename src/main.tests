@@ -400,3 +400,58 @@ test "a repeated step is named in each of its rounds, and each run gets all of i
     expect [3, 6].all(n => Exec.stdin_of(n) == "decoded") and read_file("out") == "new"
   })
 }
+
+// The decoder does as usual until the run numbered `run`, from 1, which follows `script`.
+fn change_decoder(run: Int, script: Script) {
+  for _ in 1..run {
+    Exec.register_once("/bin/bash", Script { steps: [:read_to_end, :stdout("decoded")] }, [
+      "decode",
+    ])
+  }
+
+  Exec.register_once("/bin/bash", script, ["decode"])
+}
+
+test "a later run that writes other bytes fails its step, and nothing is delivered" {
+  with_tool(() => {
+    set_up_twice_measured()
+    round = each(2, 3)
+    change_decoder(round, Script {
+      steps: [:stdout(each("decodeD", "dedoced", "decode", "decoded!", ""))],
+    })
+
+    expect run_command(twice_measured, input: "mp3") == CommandResult {
+      exit_code: 1,
+      stderr: "readonce: pcm ran again in round {round}, and its output differed\n",
+    }
+
+    expect read_file("out") == "earlier" and drafts() == []
+  })
+}
+
+test "a later run may write the same bytes in other pieces" {
+  with_tool(() => {
+    set_up_twice_measured()
+    change_decoder(2, Script { steps: [:stdout("de"), :sleep(1s), :stdout("coded")] })
+    expect run_command(twice_measured, input: "mp3").exit_code == 0 and read_file("out") == "new"
+  })
+}
+
+test "a later run that writes the same bytes and then fails is a failed step" {
+  with_tool(() => {
+    set_up_twice_measured()
+    change_decoder(each(2, 3), Script { steps: [:stdout("decoded")], code: 3 })
+    expect run_command(twice_measured, input: "mp3")
+      == CommandResult { exit_code: 1, stderr: "readonce: pcm exited with 3\n" }
+  })
+}
+
+test "if any run fails or differs, nothing is delivered, whatever else fails too" {
+  with_tool(() => {
+    set_up_twice_measured()
+    (output, code) = each(("decoded", 1), ("dithered", 0))
+    change_decoder(each(1..=3), Script { steps: [:read_to_end, :stdout(output)], code })
+    result = simulate(() => run_command(twice_measured, input: "mp3"))
+    expect result.exit_code is 1 | 2 | 137 | 143 and read_file("out") == "earlier"
+  })
+}

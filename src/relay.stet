@@ -4,7 +4,9 @@ part relay_rules
 import exec
 import io
 import net
+import sha256 { Sha256 }
 import tasks
+import ./checksums { Checksums }
 import ./jams { Jams, Readers }
 import ./process { Arrival, Interrupted, Process, StepFailed }
 import ./room { Room }
@@ -17,6 +19,9 @@ pub data Outlet { pipe: net.ConnId, step: Size }
 
 // The stream's file would have passed the disk limit.
 pub data OverLimit {}
+
+// A repeated step didn't write the same bytes as in its first run.
+pub data Differed {}
 
 // How long a jam may stand still before more of its stream is held in memory.
 const patience = 250ms
@@ -43,7 +48,13 @@ type Reader { outlet: Outlet, chunk: Size = 0, offset: Size = 0 }
 // Returns once the source has ended, and each reader has been sent all of it or has stopped
 // reading. The source is read to its end even then, so that its writer isn't cut off. A failure
 // leaves the readers' pipes open.
-pub fn relay(stream: Size, source: Source, file: read io.File?, outlets: [Outlet]) {
+pub fn relay(
+  stream: Size,
+  source: Source,
+  file: read io.File?,
+  outlets: [Outlet],
+  is_repeated: Bool = false,
+) {
   require every j in 0..outlets.size {
     every i in 0..j { outlets[i].pipe != outlets[j].pipe }
   }
@@ -92,6 +103,21 @@ pub fn relay(stream: Size, source: Source, file: read io.File?, outlets: [Outlet
   claim before Room.reserve(asked, length) { asked == stream and length == received().size }
   claim if fails OverLimit { Room.reserve returned false }
 
+  // A repeated stream doesn't end, for its readers or the caller, unless it matches its first run.
+  claim before Checksums.matches_first(step, digest) {
+    step == stream and receive returned :end and digest == sha256.sha256_of(received())
+  }
+
+  claim if succeeds and is_repeated { Checksums.matches_first returned true }
+  claim before Net.close(pipe) {
+    if is_repeated {
+      has_stopped_reading(pipe.id()) or Checksums.matches_first returned true
+    }
+  }
+
+  claim if fails Differed { Checksums.matches_first returned false }
+
+  var checksum = Sha256.new()
   var state = Relay { readers: outlets.map(outlet => Reader { outlet }) }
   loop {
     invariant file is none or io.File.write_at.calls.size == pieces_received()
@@ -123,9 +149,16 @@ pub fn relay(stream: Size, source: Source, file: read io.File?, outlets: [Outlet
           kept.write_at(state.position, bytes)
         }
 
+        if is_repeated { checksum.add(bytes) }
         state.add(bytes)
       }
-      :end => state.has_ended = true
+      :end => {
+        if is_repeated and not Checksums.matches_first(stream, checksum.digest()) {
+          fail Differed {}
+        }
+
+        state.has_ended = true
+      }
       :interrupted => {}
       :failed(problem) => fail problem
     }

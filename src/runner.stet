@@ -7,7 +7,7 @@ import ./jams { Jams, Pipes }
 import ./job { Step }
 import ./plan { Plan }
 import ./process { Measurement, Process, StepFailed }
-import ./relay { Outlet, OverLimit, relay }
+import ./relay { Differed, Outlet, OverLimit, relay }
 import ./room { Room }
 import ./storage { Storage }
 
@@ -283,7 +283,7 @@ fn carry(plan: Plan, round: Size, flow: Flow, processes: Processes, storage: Sto
   }
 
   // A stream comes from its own step and goes to its own file, which is where later rounds read it.
-  claim before relay(stream, source, file, outlets) {
+  claim before relay(stream, source, file, outlets, is_repeated) {
     stream == flow.stream
       and identical(outlets, flow.outlets)
       and plan.job.steps.get(flow.stream) is some(maker)
@@ -298,6 +298,7 @@ fn carry(plan: Plan, round: Size, flow: Flow, processes: Processes, storage: Sto
         :command(writer) => plan.rounds[flow.stream] >= round
           and processes.get(flow.stream) is some(own)
           and identical(writer, own)
+          and is_repeated == plan.is_repeated(flow.stream)
           and identical(file, storage.file(flow.stream))
       }
   }
@@ -311,12 +312,15 @@ fn carry(plan: Plan, round: Size, flow: Flow, processes: Processes, storage: Sto
     } else if step.source is :upload {
       relay(id, :upload, storage.file(id), flow.outlets)
     } else {
-      relay(id, :command(processes[id]), storage.file(id), flow.outlets)
+      relay(id, :command(processes[id]), storage.file(id), flow.outlets, plan.is_repeated(id))
     }
   } catch e {
     match e {
       io.Error(problem) => fail unwritable(step, "{problem.reason}")
       OverLimit(_) => fail unwritable(step, "that would pass --disk-limit")
+      Differed(_) => fail StepFailed {
+        message: "{step.name} ran again in round {round + 1}, and its output differed",
+      }
       else => fail e
     }
   }
