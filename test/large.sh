@@ -43,6 +43,18 @@ expect_little_memory
 expect_text out 'measured again: 635040000'
 expect_text out 'peak disk use: 635040000 bytes'
 
+# The same hour is decoded and cleaned three times, and compared, on neither disk nor memory.
+start 63504000 --upload-size 63504000 --disk-limit 63504000 \
+  --step decoded --reads upload --size 600M --repeatable --run 'cat && head -c 571536000 /dev/zero' \
+  --step cleaned --reads decoded --repeatable --run cat \
+  --measure first --reads cleaned --run 'wc -c' \
+  --measure second --reads cleaned --needs first --run 'wc -c' \
+  --measure third --reads cleaned --needs second --run 'wc -c' \
+  --measure memory --needs third --run "$memory"
+expect_little_memory
+expect_text out 'measured third: 635040000'
+expect_text out 'peak disk use: 63504000 bytes'
+
 # Two mixers read the same branches in step, and one is slow to start. The other waits for it.
 start 635040000 --step left --reads upload --run cat --step right --reads upload --run cat \
   --measure slow --reads left --reads right --run 'sleep 3; cmp - /dev/fd/3 && echo yes' \
@@ -100,4 +112,11 @@ timeout 60 "$PROGRAM" --dry-run --measure m --reads upload --run x $(for i in $(
   echo "--step c$i --reads b$i --needs m --run x --deliver c$i"
 done) > out
 expect_text out 'estimated peak parked: 1000.0 KiB'
+
+# As many, of which 1,000 are worth repeating.
+timeout 60 "$PROGRAM" --dry-run --upload-size 1K $(for i in $(seq 1000); do
+  echo "--step a$i --reads upload --size 2K --repeatable --run x --measure m$i --reads a$i --run x"
+  echo "--step b$i --reads a$i --needs m$i --run x --deliver b$i"
+done) > out
+expect_text out 'estimated peak parked: 1.0 KiB'
 expect_tidy

@@ -56,38 +56,51 @@ def random_plan(rng, upload):
     return steps, streams, figures, readers
 
 
-def check(seed, folder, has_probes):
+def check(seed, folder, has_probes, has_marks):
     rng = random.Random(seed)
     upload = rng.randbytes(rng.choice([0, 100, 65536, 400_000]))
     steps, streams, figures, readers = random_plan(rng, upload)
     delivered = [n for n in steps if n in streams and (n not in readers or rng.random() < 0.15)]
     for name in delivered:
         steps[name] += ["--deliver", name]
+    marked = [name for name in steps if has_marks and name in streams and rng.random() < 0.8]
+    for name in marked:
+        steps[name] += ["--repeatable"]
     arguments = sum(rng.sample(list(steps.values()), len(steps)), [])
     if has_probes:
         for name in streams:
             arguments += ["--measure", f"probe_{name}", "--reads", name, "--run", PROBE]
     program = ["sh", "-c", 'echo $$ > pid; exec "$@"', "sh", os.environ["PROGRAM"]]
-    report = subprocess.run(
-        [*program, "--upload-size", "5", "--scratch", ".", *arguments],
-        input=upload, stdout=subprocess.PIPE, cwd=folder, timeout=60, check=True,
-    ).stdout.decode()
+
+    def run(*options):
+        return subprocess.run(
+            [*program, "--upload-size", "1" if has_marks else "5", "--scratch", ".", *arguments, *options],
+            input=upload, capture_output=True, cwd=folder, timeout=60,
+        )
+
+    result = run()
+    assert result.returncode == 0, result.stderr
+    report = result.stdout.decode()
+    rounds = [line.split() for line in re.findall(r"^round \d+: (.*)", report, re.M)]
+    runs = {name: [at for at, names in enumerate(rounds) if name in names] for name in ["upload", *steps]}
 
     assert sorted(os.listdir(folder)) == sorted(delivered + ["pid", "ran"])
-    assert sorted(open(f"{folder}/ran").read().split()) == sorted(steps), "each step runs once"
+    ran = open(f"{folder}/ran").read().split()
+    for name in steps:
+        may_repeat = name in marked and name not in delivered
+        assert ran.count(name) == len(runs[name]) >= 1, name
+        assert ran.count(name) == 1 or may_repeat, name
     assert dict(re.findall(r"measured (?!probe_)(\w+): (.*)", report)) == figures
     for name in delivered:
         assert open(f"{folder}/{name}", "rb").read() == streams[name], name
 
-    rounds = [line.split() for line in re.findall(r"^round \d+: (.*)", report, re.M)]
-    round_of = {name: at for at, names in enumerate(rounds) for name in names}
     parked, total = [], []
     for now in range(len(rounds)):
-        made = [name for name in streams if round_of[name] <= now]
+        made = [name for name in streams if len(runs[name]) == 1 and runs[name][0] <= now]
         parked.append(sum(
             len(streams[name]) for name in made
             if name not in delivered
-            and any(round_of[name] < round_of[reader] >= now for reader in readers[name])
+            and any(runs[name][0] < runs[reader][-1] >= now for reader in readers[name])
         ))
         total.append(parked[-1] + sum(len(streams[name]) for name in made if name in delivered))
     assert f"peak parked: {max(parked)} bytes" in report, report
@@ -99,12 +112,21 @@ def check(seed, folder, has_probes):
         assert f"peak parked: {max(int(size) for size, _ in seen)} bytes" in report, report
         assert f"peak disk use: {max(int(size) for _, size in seen)} bytes" in report, report
 
+    # It fits in just that much room, and not in a byte less, unless the estimates already refuse it.
+    if has_marks and run("--dry-run", f"--disk-limit={max(total) - 1}").returncode == 0:
+        assert run(f"--disk-limit={max(total)}").returncode == 0
+        for name in delivered:
+            os.remove(f"{folder}/{name}")
+        result = run(f"--disk-limit={max(total) - 1}")
+        assert result.returncode == 1 and b"--disk-limit" in result.stderr, result.stderr
+        assert sorted(os.listdir(folder)) == ["pid", "ran"]
+
 
 for seed in range(int(sys.argv[1]) if len(sys.argv) > 1 else 60):
-    for has_probes in (False, True):
+    for has_probes, has_marks in ((False, False), (True, False), (False, True)):
         with tempfile.TemporaryDirectory(dir=".") as folder:
             try:
-                check(seed, folder, has_probes)
+                check(seed, folder, has_probes, has_marks)
             except Exception:
-                print(f"seed {seed} failed, with {has_probes=}")
+                print(f"seed {seed} failed, with {has_probes=} and {has_marks=}")
                 raise
