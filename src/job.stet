@@ -50,6 +50,7 @@ pub type Job { pub readonly steps: List<Step> }
   claim is_well_formed(@steps)
   claim @steps.all_distinct(step => step.name)
   claim every id, step in @steps { (step.source is :upload) == (id == 0) }
+  claim every step in @steps { not (step.source is :upload and step.is_repeatable) }
 
 // A step only waits for earlier ones, so there's no circle. It reads streams and needs
 // measurements.

@@ -12,7 +12,7 @@ pub type Plan {
   pub readonly last_rounds: List<Size>,
 }
   claim is_schedule(@job.steps, @rounds)
-  claim follow_readers(@job.steps, @rounds, @reruns, 0)
+  claim follow_readers(@job.steps, @rounds, @reruns)
   claim outlasts_readers(@job.steps, @rounds, @reruns, @last_rounds)
   claim ends_with_readers(@job.steps, @rounds, @reruns, @last_rounds)
 
@@ -42,10 +42,10 @@ spec fn is_read_in(
   }
 }
 
-// Whether each step from `first` on runs once, or may be repeated and runs just when it's read.
-spec fn follow_readers(steps: [Step], rounds: [Size], reruns: [List<Size>], first: Int) -> Bool {
+// Whether each step runs once, or may be repeated and runs just when it's read.
+spec fn follow_readers(steps: [Step], rounds: [Size], reruns: [List<Size>]) -> Bool {
   rounds.size == steps.size and reruns.size == steps.size and every id, step in steps {
-    if id >= first and not reruns[id].is_empty() {
+    if not reruns[id].is_empty() {
       step.is_repeatable
         and step.output is :stream
         and step.destination is none
@@ -88,10 +88,6 @@ pub spec fn is_no_later(rounds: [Size], limits: [Size]) -> Bool {
 // `not_before` holds the first steps back, as for `schedule`, and `repeated` lists the steps to
 // repeat where that's allowed. Any lists give a valid plan.
 pub fn Plan.new(take job: Job, not_before: [Size] = [], repeated: [Size] = []) -> Plan {
-  claim if repeated.is_empty() {
-    every later in result.reruns { later.is_empty() }
-  }
-
   rounds = schedule(job, not_before)
   reruns = find_reruns(job, rounds, repeated)
   last_rounds = find_last_rounds(job, last_runs(rounds, reruns))
@@ -101,23 +97,58 @@ pub fn Plan.new(take job: Job, not_before: [Size] = [], repeated: [Size] = []) -
 // A step that nothing reads in its own round isn't repeated, since that run would be for nothing.
 fn find_reruns(job: Job, rounds: [Size], repeated: [Size]) -> List<List<Size>> {
   proved require is_schedule(job.steps, rounds)
-  claim follow_readers(job.steps, rounds, result, 0)
+  claim follow_readers(job.steps, rounds, result)
 
   var reruns = List.filled(rounds.size, List<Size>())
-  var read_in = List.filled(rounds.size, Set<Size>())
   for id, step in reverse job.steps {
-    if step.can_repeat() and repeated.has(id) and read_in[id].has(rounds[id]) {
-      reruns[id] = read_in[id].keys().filter(round => round != rounds[id])
-    }
+    invariant follow_readers(job.steps, rounds, reruns)
+    invariant every earlier in 0..id { reruns[earlier].is_empty() }
 
-    for stream in step.reads { read_in[stream].extend([rounds[id]] + reruns[id]) }
+    if not (step.can_repeat() and repeated.has(id)) { continue }
+    read_in = rounds_reading(job, rounds, reruns, id)
+    if read_in.has(rounds[id]) {
+      spec before = reruns
+      reruns[id] = read_in.filter(round => round != rounds[id])
+      prove every stream in id..job.steps.size {
+        every round: Size {
+          is_read_in(job.steps, rounds, reruns, stream, round)
+            == is_read_in(job.steps, rounds, before, stream, round)
+        }
+      }
+
+      prove every round: Size { has_run(rounds, reruns, id, round) == read_in.has(round) }
+      prove every round in read_in { round >= rounds[id] }
+    }
   }
 
   reruns
 }
 
+fn rounds_reading(job: Job, rounds: [Size], reruns: [List<Size>], stream: Size) -> List<Size> {
+  claim every round: Size {
+    result.has(round) == is_read_in(job.steps, rounds, reruns, stream, round)
+  }
+
+  var found = List<Size>()
+  for id, step in job.steps {
+    invariant every round: Size {
+      found.has(round) == is_read_in(job.steps[..id], rounds, reruns, stream, round)
+    }
+
+    if step.reads.has(stream) { found += [rounds[id]] + reruns[id] }
+  }
+
+  Set.of(found).keys()
+}
+
 fn last_runs(rounds: [Size], reruns: [List<Size>]) -> List<Size> {
-  List.filled_by(rounds.size, id => reruns[id].max() else rounds[id])
+  claim result.size == rounds.size and every id, last in result {
+    has_run(rounds, reruns, id, last) and every round: Size {
+      if has_run(rounds, reruns, id, round) { round <= last }
+    }
+  }
+
+  List.filled_by(rounds.size, id => max(rounds[id], reruns[id].max() else 0))
 }
 
 // Gives each step the first round in which it can run, or its round in `not_before` if it has a
@@ -153,8 +184,14 @@ fn first_round(step: Step, rounds: [Size]) -> Size {
 // `rounds` has each step's last run.
 pub fn find_last_rounds(job: Job, rounds: [Size]) -> List<Size> {
   require rounds.size == job.steps.size
-  claim outlasts_readers(job.steps, rounds, [], result)
-  claim ends_with_readers(job.steps, rounds, [], result)
+  claim result.size == rounds.size and every id, step in job.steps {
+    every stream in step.reads { rounds[id] <= result[stream] }
+  }
+
+  claim every stream, last in result {
+    last == rounds[stream]
+      or any id, step in job.steps { rounds[id] == last and step.reads.has(stream) }
+  }
 
   var last_rounds = copy rounds
   for id, step in job.steps {

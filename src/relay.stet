@@ -120,6 +120,7 @@ pub fn relay(
   var checksum = Sha256.new()
   var state = Relay { readers: outlets.map(outlet => Reader { outlet }) }
   loop {
+    invariant if is_repeated { checksum.has_input(received()) }
     invariant file is none or io.File.write_at.calls.size == pieces_received()
     invariant if state.has_ended and source is :command(writer) { writer.has_succeeded() }
     invariant state.position == received().size and state.has_ended == (receive returned :end)
@@ -142,6 +143,7 @@ pub fn relay(
     if source is not :file(_) { Jams.record(stream, state.waiting_readers()) }
     if state.has_ended and state.readers.is_empty() { return }
 
+    spec so_far = received()
     match state.wait(stream, source) else continue {
       :bytes(bytes) => {
         if file is some(kept) {
@@ -149,7 +151,12 @@ pub fn relay(
           kept.write_at(state.position, bytes)
         }
 
-        if is_repeated { checksum.add(bytes) }
+        if is_repeated {
+          spec before = checksum
+          checksum.add(bytes)
+          proof checksum.add_appends_input(before, so_far, bytes)
+        }
+
         state.add(bytes)
       }
       :end => {

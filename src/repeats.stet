@@ -21,12 +21,13 @@ type Sketch {
 // `held` has the parked bytes in each round.
 type Tally { held: List<Int>, runs: Int = 0, total: Int = 0, round_sum: Int = 0 }
 
-type RepeatSearch { best: Plan, best_cost: Cost, order: List<Size>, effort: Effort }
+type RepeatSearch { best: Plan, order: List<Size>, effort: Effort }
 
 // Returns the plan that costs least, or if the effort runs out, one that's no worse than `start`.
 fn add_repeats(take start: Plan, effort: Int) -> Choice {
+  claim is_no_longer(result.plan, old start) and cost_of(result.plan) <= cost_of(old start)
+
   var search = RepeatSearch {
-    best_cost: cost_of(start),
     order: settling_order(start),
     effort: Effort {
       left: effort,
@@ -46,6 +47,9 @@ const sketch_passes = 3
 
 // Keeps at most `width` sketches at a time. Returns true if that left no plan untried.
 fn RepeatSearch.sweep(edit self, width: Int) -> Bool {
+  claim is_no_longer(@best, old @best) and cost_of(@best) <= cost_of(old @best)
+
+  best_cost = cost_of(@best)
   var sketches: List<Sketch> = [blank_sketch(@best)], is_complete = true
   for done, id in @order {
     var longer = List<Sketch>()
@@ -54,8 +58,8 @@ fn RepeatSearch.sweep(edit self, width: Int) -> Bool {
         if not @effort.spend() { return false }
         var next = copy sketch
         next.settle(@best.job, id, runs)
-        next.raise_floor(@best.job, @order[done + 1..], @best_cost.0)
-        if next.floor.cost() < @best_cost { longer.push(next) }
+        next.raise_floor(@best.job, @order[done + 1..], best_cost.0)
+        if next.floor.cost() < best_cost { longer.push(next) }
       }
     }
 
@@ -64,9 +68,10 @@ fn RepeatSearch.sweep(edit self, width: Int) -> Bool {
     sketches.truncate(width)
   }
 
-  if sketches.first() is some(found) {
-    @best = Plan.new(@best.job, found.earliest, found.repeated)
-    @best_cost = cost_of(@best)
+  // A sketch only proposes a plan, which is judged by what it really comes to.
+  if sketches.first() is some(sketch) {
+    found = Plan.new(@best.job, sketch.earliest, sketch.repeated)
+    if found.round_count() <= @best.round_count() and cost_of(found) < best_cost { @best = found }
   }
 
   is_complete

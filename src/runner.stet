@@ -51,6 +51,10 @@ pub fn run(plan: Plan, edit storage: Storage) -> List<Measurement> {
     every step in plan.job.steps { has_finished(step) }
   }
 
+  // That goes for every run of a repeated step.
+  claim before Storage.release(_, _, _) { have_all_runs_succeeded() }
+  claim if succeeds { have_all_runs_succeeded() }
+
   // Disk use is recorded after each round, while all of that round's files are still there.
   claim before Storage.release(_, _, _) { is_usage_recorded() }
   claim if succeeds { is_usage_recorded() }
@@ -63,6 +67,7 @@ pub fn run(plan: Plan, edit storage: Storage) -> List<Measurement> {
   for round in 0..plan.round_count() {
     // The plan puts a step after its measurements' rounds, so this is all that it needs to start.
     invariant has_earlier(plan, round, measurements)
+    invariant have_all_runs_succeeded()
     invariant every id, step in plan.job.steps {
       if plan.rounds[id] < round { has_finished(step) }
     }
@@ -94,10 +99,11 @@ fn run_round(plan: Plan, round: Size, storage: Storage, edit measurements: Measu
   claim if succeeds { has_earlier(plan, round + 1, measurements) }
   claim if succeeds {
     every id, step in plan.job.steps {
-      if plan.rounds[id] == round { has_finished(step) }
+      if plan.has_run(id, round) { has_finished(step) }
     }
   }
 
+  claim if succeeds { have_all_runs_succeeded() }
   claim not is_any_left_running()
   claim every id, taken in measurements {
     ((old measurements).get(id) is some(earlier) and identical(earlier, taken))
@@ -186,7 +192,7 @@ fn start_round(plan: Plan, round: Size, measurements: Measurements, edit process
   claim are_those_started(plan, processes)
   claim if succeeds {
     every id, step in plan.job.steps {
-      if plan.rounds[id] == round and step.source is :command(_) { processes.has(id) }
+      if plan.has_run(id, round) and step.source is :command(_) { processes.has(id) }
     }
   }
 
@@ -220,7 +226,7 @@ fn start_step(plan: Plan, id: Size, measurements: Measurements, edit processes: 
 fn flows_in(plan: Plan, round: Size, processes: Processes) -> List<Flow> {
   // Each stream of the round has one flow, so its source is read once.
   claim every id, step in plan.job.steps {
-    if plan.rounds[id] == round and step.output is :stream {
+    if plan.has_run(id, round) and step.output is :stream {
       any flow in result { flow.stream == id }
     }
   }
@@ -230,14 +236,14 @@ fn flows_in(plan: Plan, round: Size, processes: Processes) -> List<Flow> {
   }
 
   claim every j, flow in result {
-    if plan.rounds.get(flow.stream) == round {
+    if plan.has_run(flow.stream, round) {
       every i in 0..j { result[i].stream != flow.stream }
     }
   }
 
   // Each of a step's pipes is in a flow of the stream that it reads there.
   claim every id, step in plan.job.steps {
-    if plan.rounds[id] == round {
+    if plan.has_run(id, round) {
       every at, stream in step.reads {
         any flow in result { feeds(flow, stream, processes, id, at) }
       }
@@ -263,7 +269,7 @@ fn flows_in(plan: Plan, round: Size, processes: Processes) -> List<Flow> {
         is_fed(step.reads[input], processes, id, input, live, replayed)
       }
 
-      prove if plan.rounds[stream] == round { ids[..done].has(stream) and live.has(stream) }
+      prove if plan.has_run(stream, round) { ids[..done].has(stream) and live.has(stream) }
       outlet = Outlet { pipe: processes[id].inputs[at].id(), step: id }
       if edit live.get(stream) is some(flow) {
         flow.outlets.push(outlet)
@@ -288,14 +294,14 @@ fn carry(plan: Plan, round: Size, flow: Flow, processes: Processes, storage: Sto
       and identical(outlets, flow.outlets)
       and plan.job.steps.get(flow.stream) is some(maker)
       and match source {
-        :file(kept) => plan.rounds[flow.stream] < round
+        :file(kept) => not plan.has_run(flow.stream, round)
           and file is none
           and storage.file(flow.stream) is some(own)
           and identical(kept, own)
-        :upload => plan.rounds[flow.stream] >= round
+        :upload => plan.rounds[flow.stream] == round
           and maker.source is :upload
           and identical(file, storage.file(flow.stream))
-        :command(writer) => plan.rounds[flow.stream] >= round
+        :command(writer) => plan.has_run(flow.stream, round)
           and processes.get(flow.stream) is some(own)
           and identical(writer, own)
           and is_repeated == plan.is_repeated(flow.stream)

@@ -43,10 +43,14 @@ spec fn has_finished(step: Step) -> Bool {
     }
 }
 
-spec fn has_source_finished(plan: Plan, round: Int, flow: Flow, processes: Processes) -> Bool {
-  if flow.stream > 0 and plan.rounds.get(flow.stream) is some(made) and made == round {
+spec fn has_source_finished(plan: Plan, round: Size, flow: Flow, processes: Processes) -> Bool {
+  if flow.stream > 0 and plan.has_run(flow.stream, round) {
     processes.get(flow.stream) is some(writer) and writer.has_succeeded()
   }
+}
+
+spec fn have_all_runs_succeeded() -> Bool {
+  not any Process.start(_, _, _, _) returned started { not started.has_succeeded() }
 }
 
 spec fn is_usage_recorded() -> Bool {
@@ -67,9 +71,9 @@ spec fn is_among(running: Process, processes: Processes) -> Bool {
   any _, each in processes { identical(each, running) }
 }
 
-spec fn are_of_round(plan: Plan, round: Int, processes: Processes) -> Bool {
+spec fn are_of_round(plan: Plan, round: Size, processes: Processes) -> Bool {
   every id, running in processes {
-    plan.job.steps.get(id) is some(step) and plan.rounds[id] == round and running.name == step.name
+    plan.job.steps.get(id) is some(step) and plan.has_run(id, round) and running.name == step.name
   }
 }
 
@@ -99,13 +103,18 @@ spec fn feeds(flow: Flow, stream: Size, processes: Processes, id: Size, at: Int)
 // The rest describe the flows that `flows_in` has gathered so far.
 spec fn are_sorted_by_round(
   plan: Plan,
-  round: Int,
+  round: Size,
   live: Map<Size, Flow>,
   replayed: [Flow],
 ) -> Bool {
   every stream, flow in live {
-    flow.stream == stream and plan.rounds.get(stream) is some(made) and made == round
-  } and every flow in replayed { plan.rounds.get(flow.stream) is some(made) and made < round }
+    flow.stream == stream and stream < plan.rounds.size and plan.has_run(stream, round)
+  }
+    and every flow in replayed {
+      plan.rounds.get(flow.stream) is some(made)
+        and made < round
+        and not plan.has_run(flow.stream, round)
+    }
 }
 
 spec fn is_connected(

@@ -26,6 +26,11 @@ pub fn choose_plan(take job: Job, effort: Int = default_effort) -> Choice {
   // of the next one waits for a measurement that's taken in the first.
   claim every_round_waits(result.plan)
 
+  // Nor does it cost more than the plan that repeats nothing.
+  claim any choose_single_runs(_, given) returned plain {
+    given == effort and cost_of(result.plan) <= cost_of(plain.plan)
+  }
+
   var choice = choose_single_runs(job, effort)
   if choice.plan.round_count() > 1 and choice.plan.job.steps.any(step => step.can_repeat()) {
     choice = add_repeats(choice.plan, effort)

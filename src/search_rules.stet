@@ -11,6 +11,10 @@ spec fn has_fewest_rounds(chosen: Plan) -> Bool {
   }
 }
 
+spec fn is_no_longer(chosen: Plan, other: Plan) -> Bool {
+  identical(chosen.job, other.job) and (chosen.rounds.max() else 0) <= (other.rounds.max() else 0)
+}
+
 // Whether each round after the first has a step that needs a measurement of the round before it.
 spec fn every_round_waits(chosen: Plan) -> Bool {
   every last in chosen.rounds {
