@@ -6,12 +6,16 @@
 // open, only the cheapest go on. So separate branches add to the work, and don't multiply it.
 part of search
 
+// How many passes over the job a sketch counts for. With the copying, the effort lasts a few
+// seconds.
+const sketch_passes = 3
+
 // A plan in which only some of the steps are settled. A step's first run is between its rounds in
-// `earliest` and `latest`.
+// `earliest` and `latest`. Until it's settled, `read_in` has the rounds in which settled steps read
+// it, in order.
 type Sketch {
   earliest: List<Size>,
   latest: List<Size>,
-  // for each open step, the rounds in which settled ones read it, sorted
   read_in: List<List<Size>>,
   repeated: List<Size> = [],
   spent: Tally,  // what the settled steps cost
@@ -41,9 +45,6 @@ fn add_repeats(take start: Plan, effort: Int) -> Choice {
   while not search.sweep(width) and not search.effort.is_spent { width *= 8 }
   Choice { plan: search.best, is_best: not search.effort.is_spent }
 }
-
-// Making a sketch takes about as long as this many of the other search's tries.
-const sketch_passes = 3
 
 // Keeps at most `width` sketches at a time. Returns true if that left no plan untried.
 fn RepeatSearch.sweep(edit self, width: Int) -> Bool {

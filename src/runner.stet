@@ -36,6 +36,9 @@ pub fn run(plan: Plan, edit storage: Storage) -> List<Measurement> {
     }
   }
 
+  // Only a step that's marked, and isn't delivered, is ever started a second time.
+  claim before Process.start(name, _, _, _) { not was_started(name) or may_run_again(plan, name) }
+
   // A round's parked streams are only released once that round has succeeded.
   claim before Storage.release(_, _, released) { run_round(round: released) returned _ }
   claim if succeeds { run_round never failed }
@@ -68,6 +71,10 @@ pub fn run(plan: Plan, edit storage: Storage) -> List<Measurement> {
     // The plan puts a step after its measurements' rounds, so this is all that it needs to start.
     invariant has_earlier(plan, round, measurements)
     invariant have_all_runs_succeeded()
+    invariant every id, step in plan.job.steps {
+      plan.rounds[id] < round or not was_started(step.name)
+    }
+
     invariant every id, step in plan.job.steps {
       if plan.rounds[id] < round { has_finished(step) }
     }
@@ -103,6 +110,7 @@ fn run_round(plan: Plan, round: Size, storage: Storage, edit measurements: Measu
     }
   }
 
+  claim every id, step in plan.job.steps { plan.has_run(id, round) or not was_started(step.name) }
   claim if succeeds { have_all_runs_succeeded() }
   claim not is_any_left_running()
   claim every id, taken in measurements {
@@ -190,6 +198,15 @@ fn start_round(plan: Plan, round: Size, measurements: Measurements, edit process
   proved require has_earlier(plan, round, measurements) and processes.is_empty()
   claim are_of_round(plan, round, processes)
   claim are_those_started(plan, processes)
+  claim before Process.start(name, line, _, given) {
+    not was_started(name) and any id, step in plan.job.steps {
+      plan.has_run(id, round)
+        and is_command_of(step, name, line)
+        and are_looked_up(step.needs, measurements, given)
+    }
+  }
+
+  claim every id, step in plan.job.steps { plan.has_run(id, round) or not was_started(step.name) }
   claim if succeeds {
     every id, step in plan.job.steps {
       if plan.has_run(id, round) and step.source is :command(_) { processes.has(id) }
@@ -200,6 +217,10 @@ fn start_round(plan: Plan, round: Size, measurements: Measurements, edit process
   for done, id in ids {
     invariant are_of_round(plan, round, processes)
     invariant are_those_started(plan, processes)
+    invariant every each, step in plan.job.steps {
+      ids[..done].has(each) or not was_started(step.name)
+    }
+
     invariant every owner, _ in processes { ids[..done].has(owner) }
     invariant every each in ids[..done] {
       plan.job.steps[each].source is :upload or processes.has(each)

@@ -35,6 +35,12 @@ spec fn has_its_measurements(plan: Plan, step: Step, given: [Measurement]) -> Bo
   }
 }
 
+spec fn are_looked_up(needs: [Size], measurements: Measurements, given: [Measurement]) -> Bool {
+  given.size == needs.size and every at, measure in needs {
+    measurements.get(measure) is some(taken) and identical(taken, given[at])
+  }
+}
+
 // Whether the step's command has been seen to exit with 0.
 spec fn has_finished(step: Step) -> Bool {
   step.source is :upload
@@ -46,6 +52,16 @@ spec fn has_finished(step: Step) -> Bool {
 spec fn has_source_finished(plan: Plan, round: Size, flow: Flow, processes: Processes) -> Bool {
   if flow.stream > 0 and plan.has_run(flow.stream, round) {
     processes.get(flow.stream) is some(writer) and writer.has_succeeded()
+  }
+}
+
+spec fn was_started(name: Str) -> Bool {
+  any Process.start(started, _, _, _) returned _ { started == name }
+}
+
+spec fn may_run_again(plan: Plan, name: Str) -> Bool {
+  any step in plan.job.steps {
+    step.name == name and step.is_repeatable and step.destination is none
   }
 }
 

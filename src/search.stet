@@ -7,7 +7,7 @@ import ./job { Job }
 import ./plan { Plan, is_no_later, is_schedule }
 
 // Each search can take exponential time, so it stops after this many looks at a step or one of its
-// inputs, which is about a second.
+// inputs, which for the first is about a second.
 const default_effort = 300_000_000
 
 // Lower is better: the peak of parked bytes, then the number of runs, then the total parked, then
@@ -28,7 +28,9 @@ pub fn choose_plan(take job: Job, effort: Int = default_effort) -> Choice {
 
   // Nor does it cost more than the plan that repeats nothing.
   claim any choose_single_runs(_, given) returned plain {
-    given == effort and cost_of(result.plan) <= cost_of(plain.plan)
+    given == effort
+      and identical(plain.plan.job, old job)
+      and cost_of(result.plan) <= cost_of(plain.plan)
   }
 
   var choice = choose_single_runs(job, effort)

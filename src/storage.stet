@@ -153,9 +153,9 @@ pub fn Storage.release(edit self, plan: Plan, round: Size) {
     (old @parked).get(id) is some(earlier) and identical(file, earlier)
   }
 
-  // No step that has yet to run loses a stream that it reads.
+  // No step that has a run still to come loses a stream that it reads.
   claim every id, step in plan.job.steps {
-    if plan.rounds[id] > round {
+    if any later: Size { later > round and plan.has_run(id, later) } {
       every stream in step.reads { @parked.has(stream) == (old @parked).has(stream) }
     }
   }
