@@ -10,14 +10,13 @@ Here gzip stands in for an audio format, and a number on each line for a sample.
 
 ```sh
 printf '100\n-250\n50\n' | gzip | out/readonce --upload-size 50M \
-  --step heard   --reads upload --size 600M --run gunzip \
-  --measure peak --reads heard --run 'tr -d - | sort -n | tail -n 1' \
-  --step decoded --reads upload --size 600M --run gunzip \
+  --step decoded --reads upload --size 600M --repeatable --run gunzip \
+  --measure peak --reads decoded --run 'tr -d - | sort -n | tail -n 1' \
   --step leveled --reads decoded --needs peak --deliver episode.txt \
     --run 'while read sample; do echo $((sample * 1000 / peak)); done'
 ```
 ```text
-round 1: upload heard peak
+round 1: upload decoded peak
   parks upload until round 2 ends: about 50.0 MiB
 round 2: decoded leveled
 estimated peak parked: 50.0 MiB
@@ -27,7 +26,7 @@ peak parked: 30 bytes
 peak disk use: 44 bytes
 ```
 
-`decoded` could have run in round 1, but it's held back so that the small upload is parked in its place. Each step runs once, so if `leveled` read `heard` instead, that would have to be parked. Add `--dry-run` to see a plan without running it.
+`decoded` is marked `--repeatable`, so it runs in both rounds and the small upload is parked in its place. Without the mark it would run once, and its 600 MiB would be parked. Add `--dry-run` to see a plan without running it.
 
 ## Describing steps
 
@@ -40,6 +39,7 @@ peak disk use: 44 bytes
 | `--needs NAME` | A measurement to wait for. The command gets it as the variable `$NAME`. |
 | `--size SIZE` | An estimate, such as `600M`. By default it's that of the largest input, or of the upload if there's none. |
 | `--deliver FILE` | Saves the stream as FILE, once every step has succeeded. |
+| `--repeatable` | The command may run more than once. It's refused after `--measure`. |
 
 `--upload-size` estimates the upload (100M by default), and `--scratch FOLDER` says where to park ($TMPDIR or /tmp by default). "Peak disk use" counts the parked streams and the files to deliver together.
 
@@ -50,6 +50,18 @@ A file to deliver is written as a draft beside its destination, and renamed at t
 ```text
 readonce: can't deliver b.txt: it's a folder, but a.txt was delivered; ./b.txt.ef90bf5f2779.part is kept for b.txt
 ```
+
+## Fitting on a small disk
+
+**`--repeatable`** lets the plan run a step in each round that reads it, and never park it. Every run gets the same measurements and all of its inputs. A plan only does that where it lowers the estimated peak parked, and never to a step that's delivered.
+
+**A repeated command's side effects happen again,** so don't mark one that appends to a log, uploads or charges for something. It also has to write the same bytes each time, which rules out random dither or a timestamp. Otherwise the run fails:
+
+```text
+readonce: dithered ran again in round 2, and its output differed
+```
+
+**`--disk-limit SIZE`** limits the peak disk use of the whole job, and doesn't change the plan. The plan gains a line, `estimated peak disk use`, and if that would be over SIZE the job is refused, even in a dry run. If the estimates were too low, the run fails at the write that would pass SIZE. Files that your commands make themselves aren't counted.
 
 ## Pipelines
 
@@ -80,7 +92,7 @@ If the joining step needs a measurement of the branch that it reads first, the s
 --needs bytes --measure bytes --reads plain --run 'wc -c'
 ```
 
-With more than two branches, it needs one of each but the last.
+With more than two branches, it needs one of each but the last. Don't mark a step that both branches come from as `--repeatable`: if it's repeated, they may wait in memory again.
 
 **Publish only after exit code 0,** and not from a step. If this program gets SIGKILL, a step may see its input end, and take a part for the whole.
 
@@ -89,7 +101,7 @@ With more than two branches, it needs one of each but the last.
 The numbers are those of the rules in NOTES.md. A step's command is its whole `--run` line. The proofs are about the calls that this program makes and the answers that it gets. They trust the system's pipes, files and processes, and don't limit what your commands do.
 
 **The job is the one that you described.**
-- Proved: each option goes to the step before it, and no step gets an input or a destination that its options didn't name. The job that runs has the upload and just those steps, each with its own command and destination, and with the streams and measurements that it named. No job runs in which a step has a second `--run`, `--size` or `--deliver`.
+- Proved: each option goes to the step before it, and no step gets an input, a destination or a `--repeatable` that its options didn't name. The job that runs has the upload and just those steps, each with its own command, destination and mark, and with the streams and measurements that it named. No job runs in which a step has a second `--run`, `--size` or `--deliver`.
 - Only tested: parsing the arguments into options, refusing a misplaced one, and the size estimates.
 
 **1. Measurements come first.**
@@ -97,7 +109,7 @@ The numbers are those of the rules in NOTES.md. A step's command is its whole `-
 - Only tested: that empty, overlong or binary output fails the step, and that other output doesn't.
 
 **2. A parked stream outlasts its readers.**
-- Proved: during a run, a parked stream is only released once every step that reads it has exited with 0, and nothing else closes it or cuts it short. If the run fails, each command that hadn't succeeded is stopped before the streams go.
+- Proved: during a run, a parked stream is only released once every run so far has exited with 0 and no later one reads it, and nothing else closes it or cuts it short. If the run fails, each command that hadn't succeeded is stopped before the streams go.
 - Only tested: that stopping a command also ends what it started, and that one which needs the terminal fails the run.
 
 **3. A circle is refused.**
@@ -110,8 +122,9 @@ The numbers are those of the rules in NOTES.md. A step's command is its whole `-
 - Only tested: that the pipes reach the command as the right descriptors, that no pipe is given to a second relay, that branches which meet again never jam, and memory use, on an hour of audio and on random plans.
 
 **5. Streams are only parked for measurements.**
-- Proved, even if the search is cut short: a plan has the fewest rounds possible. A stream is parked only if a later round reads it and it isn't delivered, and each round after the first has a step that needs a measurement from the round before.
-- Only tested: that a waiting step is joined to the parked stream by streams, on random jobs, and that a plan parks the least, against trying every plan for small jobs.
+- Proved, even if the search is cut short: a plan has the fewest rounds possible. A stream is parked only if a later round reads it and it's neither delivered nor repeated, and each round after the first has a step that needs a measurement from the round before. A plan has a repeated step in just the rounds that read it.
+- Checked on every call: a plan from the search for repeats only replaces the one that repeats nothing if it costs less and has no more rounds.
+- Only tested: that a waiting step is joined to the parked stream by streams, on random jobs, that a plan costs the least, against trying every plan for small jobs, that it's no worse than with the marks taken off, and that a dozen marked steps in three rounds don't cut the search short.
 
 **6. A failed step delivers nothing.**
 - Proved: no file is renamed until every step's command has exited with 0, and then only a draft, onto its own step's destination. The program has no other way to change or remove an earlier file.
@@ -128,3 +141,14 @@ The numbers are those of the rules in NOTES.md. A step's command is its whole `-
 **9. A finished file isn't thrown away.**
 - Proved: once a rename has been tried, the program removes no file.
 - Only tested, with each of three renames failing under disk faults and signals: that each finished file is whole and where the message says, that it's still there after a power cut unless the message says that a sync failed, and that a run which stops before its renames removes its drafts.
+
+**10. Only a marked step runs twice.**
+- Proved: a command is only started a second time if its step is marked and isn't delivered.
+
+**11. Every run of a repeated step agrees.**
+- Proved: no file is renamed until every run has exited with 0, and the SHA-256 of each repeated run's whole output has matched its step's first. Until it has, a reader's input doesn't end.
+- Only tested: the message, and that each run's measurements have the same values.
+
+**12. The disk limit holds.**
+- Proved: no write is made until the run's one ledger has allowed that file's new length. The ledger allows it just when the total would be within the limit, and only gives a stream's room back once the run no longer has its file.
+- Only tested: reading SIZE, the estimate and its refusal, and that room does come back. Runs are tried at their exact peak and a byte below, on random plans, and with several streams racing for the room.
