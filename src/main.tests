@@ -295,7 +295,7 @@ test "a disk limit has to be a size" {
   })
 }
 
-test "a deleted stream gives its room back, and another may outgrow its estimate if the total fits" {
+test "a deleted stream gives its room back, and another may outgrow its estimate if that fits" {
   with_tool(() => {
     for (line, output) in [("count", "1"), ("head", "1234"), ("sign", "1234goodbye\n")] {
       register(line, Script { steps: [:read_to_end, :stdout(output)] })

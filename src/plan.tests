@@ -83,7 +83,7 @@ fn cleaning() -> Job {
   ])
 }
 
-test "a chain of repeated steps runs in just the rounds that read it, and only its input is parked" {
+test "a repeated chain runs in just the rounds that read it, and only its input is parked" {
   plan = Plan.new(cleaning(), repeated: [1, 2])
   expect plan.steps_in(0) == [0, 1, 2, 3] and plan.steps_in(1) == [4]
   expect plan.steps_in(2) == [1, 2, 5]

@@ -121,6 +121,7 @@ pub fn relay(
   var state = Relay { readers: outlets.map(outlet => Reader { outlet }) }
   loop {
     invariant if is_repeated { checksum.has_input(received()) }
+    invariant if is_repeated and state.has_ended { Checksums.matches_first returned true }
     invariant file is none or io.File.write_at.calls.size == pieces_received()
     invariant if state.has_ended and source is :command(writer) { writer.has_succeeded() }
     invariant state.position == received().size and state.has_ended == (receive returned :end)
