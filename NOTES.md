@@ -1,7 +1,7 @@
 # Notes
 
 ## Open questions
-None.
+- What should happen when two files of one run come to the same filled-in name? The ticket has each replace any file of that name, but rule 9 forbids losing a finished one. So the first is delivered, and the second is a failed rename, whose draft stays.
 
 ## Rules that must always hold
 1. No step starts before the measurements that it needs have come from commands that succeeded.
@@ -16,6 +16,8 @@ None.
 10. A step that isn't marked `--repeatable` never runs twice.
 11. Nothing is delivered unless every run of a repeated step succeeded and wrote the same bytes.
 12. The run's parked streams and drafts never hold more than `--disk-limit`, even for a moment.
+13. A measurement's value can never send a file into another folder.
+14. Naming a file after a measurement never changes the plan.
 
 ## Other rules
 - A marked step either runs once, or is repeated: it runs in just the rounds that read it, and is never parked. Each run gets the same measurements and all of its inputs, which are kept until its last run unless they're repeated too.
@@ -39,11 +41,15 @@ None.
 - A command fails if something that it started is still running a second after it exits.
 - A command can print to the terminal. If the system stops it for wanting more, as for a password, its step fails.
 - A measurement is the command's output without the space around it. The step fails if that's empty or isn't text, or if the whole output wouldn't fit in an environment variable (128 KiB).
+- A value that can't go into a file's name fails its step as soon as it's measured, so nothing that needs it starts. The rule is for each value, wherever in the name it stands.
+- In FILE, the innermost braces count, so `{{hash}}` gives the value in braces. There's no way to write a plain `{hash}` in a file's name.
 - A failed step, SIGINT, SIGTERM or SIGHUP stops the running commands with SIGTERM, and SIGKILL two seconds later.
 - A signal doesn't stop a delivery that has begun. One that comes afterward, while the report is being printed, ends the program with every file delivered.
 - A parked stream is a file with no name, so it doesn't show in the scratch folder and is never left behind. Its space is freed when the round of its last reader ends.
-- A delivered stream is never parked as well: later rounds read its draft, `FILE.<random>.part`. A run that fails or is interrupted before the renames begin removes its drafts, unless it's killed outright or crashes. A draft's name is 18 bytes longer than FILE, so on most disks a name of over 237 bytes is refused.
+- A delivered stream is never parked as well: later rounds read its draft, `FILE.<random>.part`. A run that fails or is interrupted before the renames begin removes its drafts, unless it's killed outright or crashes. A draft's name is 18 bytes longer than FILE, so on most disks a name of over 237 bytes is refused. That's FILE as it was written, with any `{NAME}` still in it, and a filled-in name may be as long as the disk allows.
 - A scratch folder or a destination that can't be written, or two steps with one destination, is refused before the upload is read. A dry run doesn't check these.
+- A filled-in name is only looked at when its file's turn comes. It's a failed rename if it leads to a folder, a pipe or a device, or if another of the run's finished files is there.
+- A file that replaces another takes its permissions. Under a filled-in name it takes them just before the rename, and doesn't take extended attributes. Until then its draft has those of any new file.
 - Delivery renames the drafts one by one, replacing any file or symbolic link of that name. It stops at the first that fails, and that draft and the rest stay. Either way it then syncs all of their folders. If a sync fails, the message names the first that did, and every file that was replaced, and a power cut may still undo those or lose a draft.
 - A draft that something else has removed is named as missing, and not as kept.
 - Disk use is the sum of the files' lengths. It leaves out files that the commands make themselves.
