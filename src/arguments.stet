@@ -2,6 +2,7 @@
 import cli
 import io
 import settings
+import ./destination { Destination }
 import ./job { Declaration, Job, Output, refusal }
 
 // Runs a podcast's processing on the upload in standard input, which is read only once.
@@ -85,7 +86,7 @@ spec fn has_option(declaration: Declaration, option: StepOption) -> Bool {
     :reads(stream) => declaration.reads.has(stream)
     :needs(measure) => declaration.needs.has(measure)
     :size(_) => declaration.size is not none
-    :deliver(file) => declaration.destination is some(path) and identical(path, file.path())
+    :deliver(file) => identical(declaration.destination, some(Destination.new(file.setting())))
     :repeatable => declaration.is_repeatable
   }
 }
@@ -107,11 +108,11 @@ spec fn has_no_extras(declarations: [Declaration], options: [StepOption]) -> Boo
         is_for_step(options, at, number) and option is :needs(given) and given == name
       }
     }
-      and if each.destination is some(path) {
+      and if each.destination is some(wanted) {
         any at, option in options {
           is_for_step(options, at, number)
             and option is :deliver(file)
-            and identical(path, file.path())
+            and identical(wanted, Destination.new(file.setting()))
         }
       }
       and if each.is_repeatable {
@@ -168,7 +169,7 @@ fn declarations_in(options: [StepOption]) -> List<Declaration> {
       }
       :deliver(file) => {
         if current.destination is not none { fail repeated(current, "--deliver") }
-        current.destination = file.path()
+        current.destination = Destination.new(file.setting())
       }
     }
   }

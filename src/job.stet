@@ -1,6 +1,7 @@
 // The host's description of the work, checked and with its names resolved.
 part job_rules
 
+import ./destination { Blank, Destination }
 import ./order
 
 pub const upload_name = "upload"
@@ -22,8 +23,13 @@ pub data Declaration {
   reads: List<Text> = [],
   needs: List<Text> = [],
   size: Size? = none,
-  destination: Path? = none,
+  destination: Destination? = none,
   is_repeatable: Bool = false,
+}
+
+// The places in its file's name that measurements fill. It doesn't wait for those.
+fn Declaration.blanks(self) -> [Blank] {
+  if @destination is some(file) { file.blanks } else { [] }
 }
 
 // The upload counts as a step, whose stream comes from standard input.
@@ -37,7 +43,7 @@ pub data Step {
   reads: List<Size>,
   needs: List<Size>,
   size: Size,
-  destination: Path?,
+  destination: Destination?,
   is_repeatable: Bool,
 }
 
@@ -153,7 +159,7 @@ fn upload_step(size: Size) -> Step {
 }
 
 // A measurement's name becomes an environment variable. In lower case, it can't be PATH or IFS.
-fn is_name(name: Str) -> Bool {
+pub fn is_name(name: Str) -> Bool {
   name.get(0) is some('a'..='z') and name.bytes.all(byte => byte is 'a'..='z' | '0'..='9' | '_')
 }
 
@@ -205,6 +211,9 @@ fn check_references(declarations: [Declaration]) {
   for declaration in declarations {
     for name in declaration.reads { check_reference(declaration, name, :stream, outputs) }
     for name in declaration.needs { check_reference(declaration, name, :measurement, outputs) }
+    for blank in declaration.blanks() {
+      check_reference(declaration, blank.measure, :measurement, outputs)
+    }
   }
 }
 

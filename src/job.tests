@@ -50,6 +50,20 @@ test "a step reads only streams, and needs only measurements" {
     == `a asks for the measurement "upload", and there's no such measurement`
 }
 
+test "a file can only be named after a measurement" {
+  expect complaint([delivered("a", "upload", file: `{b}-{hsh}`), measure("b", "a")])
+    == `a asks for the measurement "hsh", and there's no such measurement`
+  expect complaint([delivered("a", "upload", file: `{a}`)])
+    == `a asks for the measurement "a", and there's no such measurement`
+  expect complaint([delivered("a", "upload", file: `{upload}`)])
+    == `a asks for the measurement "upload", and there's no such measurement`
+}
+
+test "a step doesn't wait for the measurement in its file's name, so that makes no circle" {
+  job = Job.new(1, [delivered("a", "upload", file: `{hash}`), measure("hash", "a")])
+  expect job.steps[1].name == "a" and job.steps[1].needs == []
+}
+
 test "a stream that would be thrown away is refused" {
   expect complaint([]) == "no step reads the upload"
   expect complaint([stream("pcm", "upload")]) == "pcm is neither read nor delivered"
@@ -57,7 +71,7 @@ test "a stream that would be thrown away is refused" {
 
 test "a step that couldn't be run as written is refused" {
   expect complaint([Declaration { ..measure("a", "upload"), command: " " }]) == "a has no command"
-  expect complaint([Declaration { ..measure("a", "upload"), destination: "out" }])
+  expect complaint([Declaration { ..measure("a", "upload"), destination: Destination.new("out") }])
     == "a is a measurement, so it has no size and can't be delivered"
   expect complaint([measure("a", "upload ".repeat(64))]) == "accepted"
   expect complaint([measure("a", "upload ".repeat(65))]) == "a reads over 64 streams"

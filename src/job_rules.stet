@@ -63,6 +63,9 @@ spec fn has_known_names(declarations: [Declaration]) -> Bool {
   every each in declarations {
     every name in each.reads { declares(declarations, name, :stream) }
       and every name in each.needs { declares(declarations, name, :measurement) }
+      and if each.destination is some(file) {
+        every blank in file.blanks { declares(declarations, blank.measure, :measurement) }
+      }
   }
 }
 

@@ -455,3 +455,16 @@ test "if any run fails or differs, nothing is delivered, whatever else fails too
     expect result.exit_code is 1 | 2 | 137 | 143 and read_file("out") == "earlier"
   })
 }
+
+const hashing = "--measure hash --reads episode --run hash --step episode --reads upload --run tag"
+
+test "a file named after something that isn't a measurement is refused, also in a dry run" {
+  with_tool(() => {
+    name = each("hsh", "episode")
+    expect run_command("{each("", "--dry-run")} {hashing} --deliver out-\{{name}}.txt")
+      == refused_with(
+        "episode asks for the measurement \"{name}\", and there's no such measurement"
+      )
+    expect started() == [] and drafts() == []
+  })
+}

@@ -1,4 +1,5 @@
 import random
+import ./destination { Destination }
 import ./job { Declaration }
 import ./samples { delivered, measure, repeatable, stream }
 
@@ -73,7 +74,7 @@ fn random_job(seed: Int, has_marks: Bool, max_steps: Int = 7) -> Job {
   read = declarations.flat_map(each => each.reads)
   for edit each in declarations {
     if each.output is :stream and (not read.has(each.name) or rng.below(8) == 0) {
-      each.destination = "out"
+      each.destination = Destination.new("out")
     }
   }
 

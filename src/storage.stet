@@ -33,7 +33,7 @@ pub spec fn Storage.has_no_files(self) -> Bool { @parked.is_empty() and @drafts.
 spec fn is_new_draft(plan: Plan, id: Size, draft: Draft) -> Bool {
   plan.job.steps.get(id) is some(step)
     and step.destination is some(wanted)
-    and identical(wanted, draft.destination)
+    and identical(wanted.written, draft.destination)
     and any io.create_new(path, _) returned file {
       identical(path, draft.path) and identical(file, draft.file)
     }
@@ -69,7 +69,7 @@ pub fn Storage.prepare(edit self, plan: Plan, scratch: Path) {
       }
     }
 
-    destination = step.destination else continue
+    destination = step.destination?.written else continue
     path: Path = "{destination}.{suffix}.part"
     file = io.create_new(path, replacing: destination) catch e {
       reason = if e.reason is :exists { "another step delivers it too" } else { "{e.reason}" }

@@ -1,5 +1,5 @@
 import system { FakeDisk }
-import ./job { Declaration, Job }
+import ./job { Job }
 import ./samples { delivered, measure }
 
 fn disk() -> FakeDisk {
@@ -12,11 +12,11 @@ fn disk() -> FakeDisk {
 with Fs, Disk, FileInfo, FileControl = disk()
 
 // The upload (step 0) is parked for steps 2 and 3, which run in the second round.
-fn prepared(edit storage: Storage, second: Path, scratch: Path = "scratch") -> Plan {
+fn prepared(edit storage: Storage, second: Setting, scratch: Path = "scratch") -> Plan {
   plan = Plan.new(Job.new(1, [
     measure("peak", "upload"),
-    Declaration { ..delivered("a", "upload", "peak"), destination: "show/a" },
-    Declaration { ..delivered("b", "upload", "peak"), destination: second },
+    delivered("a", "upload", "peak", file: "show/a"),
+    delivered("b", "upload", "peak", file: second),
   ]))
   storage.prepare(plan, scratch)
   plan
@@ -67,7 +67,7 @@ test "a draft that something else has removed isn't said to be kept" {
   expect io.list_names("show").map(name => "show/{name}") == ["show/a", b]
 }
 
-fn complaint(second: Path, scratch: Path = "scratch") -> Text {
+fn complaint(second: Setting, scratch: Path = "scratch") -> Text {
   var storage = Storage.new(), message = "accepted"
   _ = prepared(edit storage, second, scratch) catch StorageError(e) { message = e.message }
   storage.discard()
