@@ -21,7 +21,7 @@ type StepOption =
   | reads(Text)        // "upload" or a step: the first is standard input, then /dev/fd/3, 4 ...
   | needs(Text)        // a measurement to wait for, which the command gets as $NAME
   | size(Text)         // an estimate of the stream's size, by default its largest input's
-  | deliver(cli.File)  // save the stream as FILE, once every step has succeeded
+  | deliver(cli.File)  // save the stream as FILE at the end, with a measurement for each {NAME}
   | repeatable         // the command may run more than once, to save parking its stream
 
 Options is cli.Cli {

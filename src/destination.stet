@@ -5,8 +5,12 @@ import ./job
 // `before` is the plain text between this blank and the one before it.
 pub data Blank { before: Text, measure: Text }
 
+// The measurements' values, by name.
+pub type Values = Map<Text, Text>
+
 pub type Destination {
   pub readonly written: Path,
+  pub readonly folder: Path,
   pub readonly blanks: List<Blank>,
   ending: Text,  // the plain text after the last blank
 }
@@ -25,5 +29,28 @@ pub fn Destination.new(file: Setting) -> Destination {
     }
   }
 
-  Destination { written: "{file}", blanks, ending: plain }
+  Destination { written: "{file}", folder: "{file.parent_folder()}", blanks, ending: plain }
+}
+
+fn Destination.filled_name(self, values: Values) -> Text {
+  var name = ""
+  for blank in @blanks {
+    name.add(blank.before)
+    name.add(values.get(blank.measure) else panic("a run takes all of its job's measurements"))
+  }
+
+  name + @ending
+}
+
+// Where the file goes. If the values didn't make a single name, no call would accept this path.
+pub fn Destination.path(self, values: Values) -> Path {
+  if @blanks.is_empty() { @written } else { "{@folder}/{@filled_name(values)}" }
+}
+
+// That path as the host would write it, without the "./" that a Path puts before a bare name.
+pub fn Destination.display(self, values: Values) -> Text {
+  written = @written.display()
+  if @blanks.is_empty() { return written }
+  (folder, name) = written.cut_last('/')
+  if name is none { @filled_name(values) } else { "{folder}/{@filled_name(values)}" }
 }

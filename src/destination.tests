@@ -12,3 +12,20 @@ test "other braces are plain text" {
   expect measures_in(`{}{Title}{1st}{_a}{a-b}{ a}{é}a}{a`) == []
   expect measures_in(each(`{a}/b`, `{a}/`, `{a/b}`, `a}`)) == []
 }
+
+const values: Values = Map.of_pairs([("a", "1"), ("peak_2", "-3.5")])
+
+fn filled(file: Setting) -> Text { Destination.new(file).display(values) }
+
+test "each blank is filled, and all else stays as it was written" {
+  expect filled(`{a}`) == "1"
+  expect filled(`{a}/é_{peak_2}{a}_{peak_2}.mp3`) == `{a}/é_-3.51_-3.5.mp3`
+  expect filled(`{{a}}{}{A}{a{a}`) == `{1}{}{A}{a1`
+  expect filled(`/{a}`) == "/1" and filled(`./{a}`) == "./1" and filled(`../x//.{a}`) == "../x//.1"
+  expect filled(`{a}/plain`) == `{a}/plain`
+}
+
+test "a value that isn't a single name makes no path" {
+  odd: Values = Map.of_pairs([("a", each("..", ".", "../b", "b/c", "/b", "b/"))])
+  expect not Destination.new(each(`{a}`, `show/{a}`)).path(odd).is_valid()
+}

@@ -56,7 +56,7 @@ claim never uses exec.start except [process.Process.start]
 claim never uses process.Process.start except [runner.run]
 
 // Nothing is delivered unless every round has succeeded.
-claim before Storage.deliver(_) { runner.run returned _ }
+claim before Storage.deliver(_, _) { runner.run returned _ }
 claim never uses io.rename except [Storage.deliver]
 
 // Once the renames have begun, no finished file is deleted.
@@ -134,7 +134,8 @@ fn carry_out(plan: Plan, disk_limit: Size?, scratch: Path, edit storage: Storage
 
     // Syncing may have been slow, and this is the last chance to heed a signal.
     if not tasks.yield_now() { fail process.Interrupted {} }
-    report.describe_run(measurements, storage.deliver(), storage.peak)
+    values = Map.of(measurements, each => (each.name, each.value))
+    report.describe_run(measurements, storage.deliver(values), storage.peak)
   } catch e {
     message: Text = match e {
       process.StepFailed(problem) => problem.message

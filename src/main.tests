@@ -468,3 +468,25 @@ test "a file named after something that isn't a measurement is refused, also in 
     expect started() == [] and drafts() == []
   })
 }
+
+fn register_hashing(hash: Str) {
+  register("hash", Script { steps: [:read_to_end, :stdout(hash)] })
+  register("tag", Script { steps: [:read_to_end, :stdout("ABC\n")] })
+}
+
+test "a file is named after a measurement of its own stream" {
+  with_tool(() => {
+    register_hashing("6d0b865b\n")
+    expect run_command("{hashing} --deliver episode-\{hash}.txt", input: "abc\n").stdout == """
+      round 1: upload episode hash
+      estimated peak parked: 0 B
+      measured hash: 6d0b865b
+      delivered episode-6d0b865b.txt: 4 bytes
+      peak parked: 0 bytes
+      peak disk use: 4 bytes
+
+      """
+    expect read_file("episode-6d0b865b.txt") == "ABC\n" and drafts() == []
+    expect Exec.start_settings.all(start => start.settings.is_empty())
+  })
+}

@@ -1,6 +1,8 @@
 import random
+import system
 import ./destination { Destination }
 import ./job { Declaration }
+import ./report
 import ./samples { delivered, measure, repeatable, stream }
 
 fn Choice.round_of(self, name: Str) -> Size {
@@ -53,8 +55,9 @@ test "a show with thirty formats is planned exactly" {
   expect choice.is_best and choice.plan.parking().peak == 50
 }
 
-// Each step takes its inputs from earlier ones. With `has_marks`, it's the same job but for those.
-fn random_job(seed: Int, has_marks: Bool, max_steps: Int = 7) -> Job {
+// Each step takes its inputs from earlier ones. With `has_marks` or `has_blanks`, it's the same job
+// but for those.
+fn random_job(seed: Int, has_marks: Bool, max_steps: Int = 7, has_blanks: Bool = false) -> Job {
   var rng = random.new(seed), declarations = List<Declaration>()
   var streams: List<Text> = ["upload"], measures = List<Text>()
   for i in 0..1 + rng.below(max_steps) {
@@ -81,6 +84,13 @@ fn random_job(seed: Int, has_marks: Bool, max_steps: Int = 7) -> Job {
   upload_size = Size(rng.below(10))
   for edit each in declarations {
     each.is_repeatable = has_marks and each.output is :stream and rng.below(4) > 0
+  }
+
+  for edit each in declarations {
+    if has_blanks and each.destination is not none {
+      blanks = measures.filter(_ => rng.below(2) == 0).map(name => "\{{name}}")
+      each.destination = Destination.new(system.any_setting("out{blanks.join("")}"))
+    }
   }
 
   Job.new(upload_size, declarations)
@@ -292,4 +302,10 @@ test "wherever the search stops, a stream isn't parked for an unrelated step's s
       }
     }
   }
+}
+
+test "naming files after measurements doesn't change the plan" (seed: Int, has_marks: Bool) {
+  plain = choose_plan(random_job(seed, has_marks, max_steps: 12))
+  named = choose_plan(random_job(seed, has_marks, max_steps: 12, has_blanks: true))
+  expect report.describe_plan(named, disk_limit: 0) == report.describe_plan(plain, disk_limit: 0)
 }

@@ -4,6 +4,7 @@ import codec
 import file_changes
 import io
 import tasks
+import ./destination { Destination, Values }
 import ./plan { Plan }
 
 // Both maps are by step.
@@ -17,7 +18,7 @@ pub type Storage {
   claim every method except [prepare, deliver] { identical(@drafts, old @drafts) }
   claim every method except [record_usage] { @peak == old @peak }
 
-type Draft { file: io.File, path: Path, destination: Path }
+type Draft { file: io.File, path: Path, destination: Destination }
 
 // Bytes on disk: in parked streams alone, and in those and the files to deliver.
 pub data Usage { parked: Int = 0, total: Int = 0 }
@@ -33,7 +34,7 @@ pub spec fn Storage.has_no_files(self) -> Bool { @parked.is_empty() and @drafts.
 spec fn is_new_draft(plan: Plan, id: Size, draft: Draft) -> Bool {
   plan.job.steps.get(id) is some(step)
     and step.destination is some(wanted)
-    and identical(wanted.written, draft.destination)
+    and identical(wanted, draft.destination)
     and any io.create_new(path, _) returned file {
       identical(path, draft.path) and identical(file, draft.file)
     }
@@ -69,11 +70,13 @@ pub fn Storage.prepare(edit self, plan: Plan, scratch: Path) {
       }
     }
 
-    destination = step.destination?.written else continue
-    path: Path = "{destination}.{suffix}.part"
-    file = io.create_new(path, replacing: destination) catch e {
+    destination = step.destination else continue
+    written = destination.written
+    path: Path = "{written}.{suffix}.part"
+    replacing = if destination.blanks.is_empty() { some(written) } else { none }
+    file = io.create_new(path, replacing) catch e {
       reason = if e.reason is :exists { "another step delivers it too" } else { "{e.reason}" }
-      fail StorageError { message: "can't deliver {destination.display()}: {reason}" }
+      fail StorageError { message: "can't deliver {written.display()}: {reason}" }
     }
 
     @drafts[id] = Draft { file, path, destination }
@@ -169,33 +172,33 @@ pub fn Storage.sync_drafts(self) {
 }
 
 // Renames the drafts. Once it has begun, a signal doesn't stop it partway.
-pub fn Storage.deliver(edit self) -> List<Delivery> {
+pub fn Storage.deliver(edit self, values: Values) -> List<Delivery> {
   claim before io.rename(from, to, _) {
     any _, draft in old @drafts {
-      identical(from, draft.path) and identical(to, draft.destination)
+      identical(from, draft.path) and identical(to, draft.destination.path(values))
     }
   }
 
   claim identical(@drafts, old @drafts) or @drafts.is_empty()
 
   deliveries = @drafts.map((_, draft) => {
-    Delivery { destination: draft.destination.display(), size: draft.file.size() }
+    Delivery { destination: draft.destination.display(values), size: draft.file.size() }
   })
 
   // The upload can't be had again, so from here on they're out of `discard`'s reach.
   finished = replace(edit @drafts, Map())
-  tasks.uncanceled(forever, () => rename_drafts(finished))
+  tasks.uncanceled(forever, () => rename_drafts(finished, values))
   deliveries
 }
 
 // It stops renaming at the first failure, and then says where every file is. A durable rename can
 // fail either before or after it has replaced a file, so the folders are synced separately.
-fn rename_drafts(drafts: Map<Size, Draft>) {
+fn rename_drafts(drafts: Map<Size, Draft>, values: Values) {
   var problems = List<Text>(), replaced = "", kept = ""
   for _, draft in drafts {
-    name = draft.destination.display()
+    name = draft.destination.display(values)
     if problems.is_empty() {
-      io.rename(draft.path, draft.destination, durable: false) catch e {
+      io.rename(draft.path, draft.destination.path(values), durable: false) catch e {
         problems.push("can't deliver {name}: {e.reason}")
       }
     }
@@ -203,23 +206,24 @@ fn rename_drafts(drafts: Map<Size, Draft>) {
     if problems.is_empty() {
       replaced.add(", but {name} was delivered")
     } else {
-      kept.add("; {describe_undelivered(draft)}")
+      kept.add("; {describe_undelivered(draft, name)}")
     }
   }
 
   // The name of a draft that stays has to be durable too.
-  if sync_folders(drafts) is some(problem) { problems.push(problem) }
+  if sync_folders(drafts, values) is some(problem) { problems.push(problem) }
   if not problems.is_empty() {
     fail StorageError { message: "{problems.join("; ")}{replaced}{kept}" }
   }
 }
 
 // Tries every draft's folder, and returns the first problem.
-fn sync_folders(drafts: Map<Size, Draft>) -> Text? {
+fn sync_folders(drafts: Map<Size, Draft>, values: Values) -> Text? {
   var problem: Text? = none
   for _, draft in drafts {
     io.sync_parent(draft.path) catch e {
-      problem = problem else "can't sync the folder of {draft.destination.display()}: {e.reason}"
+      name = draft.destination.display(values)
+      problem = problem else "can't sync the folder of {name}: {e.reason}"
     }
   }
 
@@ -228,10 +232,10 @@ fn sync_folders(drafts: Map<Size, Draft>) -> Text? {
 
 // A rename may have failed because something else removed the draft. One that can't be looked at
 // may well be there.
-fn describe_undelivered(draft: Draft) -> Text {
+fn describe_undelivered(draft: Draft, name: Str) -> Text {
   is_there = io.exists(draft.path) catch _ { true }
   state = if is_there { "is kept" } else { "is missing, and was" }
-  "{draft.path.display()} {state} for {draft.destination.display()}"
+  "{draft.path.display()} {state} for {name}"
 }
 
 // Removes the drafts of a run that stopped before its renames, even after a signal.

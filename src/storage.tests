@@ -46,7 +46,10 @@ test "a destination only changes when it's delivered" {
   expect io.read_text("show/a") == "earlier"
 
   is_delivered = each(true, false)
-  if is_delivered { expect storage.deliver().map(each => each.size) == [3, 0] }
+  if is_delivered {
+    expect storage.deliver(Map()).map(each => each.size) == [3, 0]
+  }
+
   storage.discard()
   expect io.list_names("show").join(" ") == if is_delivered { "a b" } else { "a" }
   expect io.read_text("show/a") == if is_delivered { "new" } else { "earlier" }
@@ -57,7 +60,7 @@ test "a draft that something else has removed isn't said to be kept" {
   _ = prepared(edit storage, "show/b")
   (a, b) = (storage.drafts[2].path.display(), storage.drafts[3].path.display())
   io.remove(storage.drafts[2].path)
-  _ = storage.deliver() catch StorageError(e) {
+  _ = storage.deliver(Map()) catch StorageError(e) {
     expect e.message
       == "can't deliver show/a: no such file or folder;"
         + " {a} is missing, and was for show/a; {b} is kept for show/b"
@@ -80,4 +83,26 @@ test "a path that won't work is found at the start, and leaves no draft" {
   expect complaint("show/b", "nowhere") == "can't park upload in nowhere: no such file or folder"
   expect complaint("scratch").starts_with("can't deliver scratch: ")
   expect io.list_names("show") == ["a"]
+}
+
+fn peak_of(value: Str) -> Values { Map.of_pairs([("peak", copy value)]) }
+
+test "a name that's too long once it's filled in is a failed rename" {
+  var storage = Storage.new()
+  _ = prepared(edit storage, `show/{peak}`)
+  (draft, long) = (storage.drafts[3].path, "x".repeat(256))
+  expect storage.deliver(peak_of(long)) fails StorageError {
+    message: "can't deliver show/{long}: {system.FsError.invalid}, but show/a was delivered;"
+      + " {draft.display()} is kept for show/{long}",
+  }
+
+  expect io.exists(draft)
+}
+
+test "what has the name as it was written isn't in the way" {
+  io.make_folders(`show/{peak}`)
+  var storage = Storage.new()
+  _ = prepared(edit storage, `show/{peak}`)
+  expect storage.deliver(peak_of("b")).map(each => each.destination) == ["show/a", "show/b"]
+  expect io.list_names("show") == ["a", "b", `{peak}`]
 }
