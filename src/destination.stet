@@ -32,6 +32,12 @@ pub fn Destination.new(file: Setting) -> Destination {
   Destination { written: "{file}", folder: "{file.parent_folder()}", blanks, ending: plain }
 }
 
+// Whether a measurement's value may go into a file's name.
+pub fn can_fill(value: Str) -> Bool {
+  not value.starts_with(".")
+    and value.bytes.all(byte => byte is 'a'..='z' | 'A'..='Z' | '0'..='9' | '.' | '_' | '-')
+}
+
 fn Destination.filled_name(self, values: Values) -> Text {
   var name = ""
   for blank in @blanks {

@@ -29,3 +29,10 @@ test "a value that isn't a single name makes no path" {
   odd: Values = Map.of_pairs([("a", each("..", ".", "../b", "b/c", "/b", "b/"))])
   expect not Destination.new(each(`{a}`, `show/{a}`)).path(odd).is_valid()
 }
+
+test "a value may have only letters, digits, dots, underscores and dashes, and no dot first" {
+  expect can_fill(each("-", "_", "-16.5", "a..", "AZaz09"))
+  expect not can_fill(
+    each(".", "..", ".a", "a/b", "a b", "a\nb", "é", `{a}`, `a\b`, "+1", "@", "[")
+  )
+}

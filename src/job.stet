@@ -67,6 +67,12 @@ pub spec fn is_well_formed(steps: [Step]) -> Bool {
   }
 }
 
+pub fn Job.names_a_file_after(self, measure: Str) -> Bool {
+  @steps.any(step => {
+    step.destination is some(file) and file.blanks.any(blank => blank.measure == measure)
+  })
+}
+
 // Why the host's description can't be run.
 pub data Refusal { message: Text }
 

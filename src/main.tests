@@ -490,3 +490,32 @@ test "a file is named after a measurement of its own stream" {
     expect Exec.start_settings.all(start => start.settings.is_empty())
   })
 }
+
+test "a value that can't go into a name stops the run as a failed step does" {
+  with_tool(() => {
+    register_hashing(each("news/today", "../out", "..", ".hidden", "a  -"))
+    register("slow", Script { steps: [:sleep(1h)] })
+    write_file("notes", "earlier")
+    tool = start_command(
+      "--step notes --run slow --deliver notes {hashing} --deliver out-\{hash}"
+        + " --measure later --needs hash --run later",
+      piped_input: "abc".bytes,
+    )
+    expect tool.wait_for_exit(5s) == 1 and tool.stdout() == ""
+    expect tool.stderr()
+      == "readonce: hash goes into a file's name, so it may have only ASCII letters, digits,"
+        + " dots, _ and -, and may not begin with a dot\n"
+    expect Exec.signals.has(:term) and not started().has("later")
+    expect read_file("notes") == "earlier" and not files().any(name => name.contains("out"))
+    expect drafts() == []
+  })
+}
+
+test "a measurement that's only named in a folder may have any value" {
+  with_tool(() => {
+    register_hashing("../a b")
+    write_file(`{hash}/out`, "earlier")
+    expect run_command("{hashing} --deliver \{hash}/out").exit_code == 0
+    expect read_file(`{hash}/out`) == "ABC\n"
+  })
+}

@@ -3,8 +3,9 @@ part runner_rules
 
 import io
 import tasks
+import ./destination
 import ./jams { Jams, Pipes }
-import ./job { Step }
+import ./job { Job, Step }
 import ./plan { Plan }
 import ./process { Measurement, Process, StepFailed }
 import ./relay { Differed, Outlet, OverLimit, relay }
@@ -134,7 +135,7 @@ fn run_round(plan: Plan, round: Size, storage: Storage, edit measurements: Measu
     start_round(plan, round, measurements, edit processes)
     flows = flows_in(plan, round, processes)
     tasks.all(
-      () => measure_all(measures, processes),
+      () => measure_all(plan.job, measures, processes),
       () => carry_all(plan, round, flows, processes, storage),
       () => tasks.map(processes.keys(), id => processes[id].watch()),
     )
@@ -166,14 +167,28 @@ fn run_round(plan: Plan, round: Size, storage: Storage, edit measurements: Measu
   }
 }
 
-fn measure_all(ids: [Size], processes: Processes) -> List<Measurement> {
+fn measure_all(job: Job, ids: [Size], processes: Processes) -> List<Measurement> {
   claim if succeeds {
     result.size == ids.size and every at, id in ids {
       processes.get(id) is some(running) and is_taken_from(running, result[at])
     }
   }
 
-  tasks.map(ids, id => processes[id].measure())
+  tasks.map(ids, id => take_measurement(job, processes[id]))
+}
+
+// A value that's no good for a file's name fails its step now, before anything that needs it
+// starts.
+fn take_measurement(job: Job, running: Process) -> Measurement {
+  taken = running.measure()
+  if not destination.can_fill(taken.value) and job.names_a_file_after(taken.name) {
+    fail StepFailed {
+      message: "{taken.name} goes into a file's name, so it may have only ASCII letters, digits,"
+        + " dots, _ and -, and may not begin with a dot",
+    }
+  }
+
+  taken
 }
 
 fn carry_all(plan: Plan, round: Size, flows: [Flow], processes: Processes, storage: Storage) {
