@@ -27,6 +27,9 @@ pub data Delivery { destination: Text, size: Size }
 
 pub data StorageError { message: Text }
 
+// A rename would have replaced one of the run's own finished files.
+data Occupied {}
+
 pub fn Storage.new() -> Storage { Storage {} }
 
 pub spec fn Storage.has_no_files(self) -> Bool { @parked.is_empty() and @drafts.is_empty() }
@@ -185,21 +188,30 @@ pub fn Storage.deliver(edit self, values: Values) -> List<Delivery> {
     Delivery { destination: draft.destination.display(values), size: draft.file.size() }
   })
 
+  // Only a filled-in name can turn out to be another file's, since `prepare` has tried the rest.
+  has_blanks = @drafts.any((_, draft) => not draft.destination.blanks.is_empty())
+  protected = if has_blanks { @drafts.map((_, draft) => draft.file.stat()) } else { [] }
+
   // The upload can't be had again, so from here on they're out of `discard`'s reach.
   finished = replace(edit @drafts, Map())
-  tasks.uncanceled(forever, () => rename_drafts(finished, values))
+  tasks.uncanceled(forever, () => rename_drafts(finished, values, protected))
   deliveries
 }
 
 // It stops renaming at the first failure, and then says where every file is. A durable rename can
 // fail either before or after it has replaced a file, so the folders are synced separately.
-fn rename_drafts(drafts: Map<Size, Draft>, values: Values) {
+fn rename_drafts(drafts: Map<Size, Draft>, values: Values, protected: [io.Stat]) {
   var problems = List<Text>(), replaced = "", kept = ""
   for _, draft in drafts {
     name = draft.destination.display(values)
     if problems.is_empty() {
-      io.rename(draft.path, draft.destination.path(values), durable: false) catch e {
-        problems.push("can't deliver {name}: {e.reason}")
+      rename_draft(draft, draft.destination.path(values), protected) catch e {
+        reason: Text = match e {
+          io.Error(problem) => "{problem.reason}"
+          Occupied(_) => "another step's file is there"
+        }
+
+        problems.push("can't deliver {name}: {reason}")
       }
     }
 
@@ -215,6 +227,15 @@ fn rename_drafts(drafts: Map<Size, Draft>, values: Values) {
   if not problems.is_empty() {
     fail StorageError { message: "{problems.join("; ")}{replaced}{kept}" }
   }
+}
+
+// It asks the system which file is at `to`, since two spellings may be one name.
+fn rename_draft(draft: Draft, to: Path, protected: [io.Stat]) {
+  if not protected.is_empty() and io.stat_no_follow(to) is some(there) {
+    if protected.any(each => each.is_same_file(there)) { fail Occupied {} }
+  }
+
+  io.rename(draft.path, to, durable: false)
 }
 
 // Tries every draft's folder, and returns the first problem.

@@ -1,3 +1,4 @@
+import file_details
 import system { FakeDisk }
 import ./job { Job }
 import ./samples { delivered, measure }
@@ -12,10 +13,15 @@ fn disk() -> FakeDisk {
 with Fs, Disk, FileInfo, FileControl = disk()
 
 // The upload (step 0) is parked for steps 2 and 3, which run in the second round.
-fn prepared(edit storage: Storage, second: Setting, scratch: Path = "scratch") -> Plan {
+fn prepared(
+  edit storage: Storage,
+  second: Setting,
+  scratch: Path = "scratch",
+  first: Setting = "show/a",
+) -> Plan {
   plan = Plan.new(Job.new(1, [
     measure("peak", "upload"),
-    delivered("a", "upload", "peak", file: "show/a"),
+    delivered("a", "upload", "peak", file: first),
     delivered("b", "upload", "peak", file: second),
   ]))
   storage.prepare(plan, scratch)
@@ -105,4 +111,49 @@ test "what has the name as it was written isn't in the way" {
   _ = prepared(edit storage, `show/{peak}`)
   expect storage.deliver(peak_of("b")).map(each => each.destination) == ["show/a", "show/b"]
   expect io.list_names("show") == ["a", "b", `{peak}`]
+}
+
+test "a finished file isn't replaced by another whose name comes to the same, however it's spelled" {
+  Fs.ignores_case = true
+  file_details.make_symlink("show", "alias")
+  (first, second, value): (Setting, Setting, Str) = each(
+    ("show/a", `show/{peak}`, "a"),
+    (`show/{peak}`, "show/a", "a"),
+    (`show/a{peak}`, `show/{peak}a`, "a"),
+    ("show/a", `show/{peak}`, "A"),
+    ("show/a", `alias/{peak}`, "a"),
+  )
+
+  var storage = Storage.new()
+  _ = prepared(edit storage, second, first: first)
+  storage.write(2, "first")
+  storage.write(3, "second")
+  (a, b) = (storage.drafts[2].destination, storage.drafts[3].destination)
+  (draft, values) = (storage.drafts[3].path, peak_of(value))
+  expect storage.deliver(values) fails StorageError {
+    message: "can't deliver {b.display(values)}: another step's file is there,"
+      + " but {a.display(values)} was delivered; {draft.display()} is kept for {b.display(values)}",
+  }
+
+  storage.discard()
+  expect io.read_text(a.path(values)) == "first" and io.read_text(draft) == "second"
+}
+
+test "a value that names another step's draft doesn't replace it" {
+  var storage = Storage.new()
+  _ = prepared(edit storage, "show/b", first: `show/{peak}`)
+  storage.write(3, "second")
+  draft = storage.drafts[3].path
+  expect storage.deliver(peak_of(draft.display().trim_prefix("show/"))) fails StorageError { .. }
+  expect io.read_text(draft) == "second"
+}
+
+test "a link to another of the run's files is replaced like any link" {
+  file_details.make_symlink("a", "show/b")
+  var storage = Storage.new()
+  _ = prepared(edit storage, `show/{peak}`)
+  storage.write(2, "first")
+  storage.write(3, "second")
+  _ = storage.deliver(peak_of("b"))
+  expect io.read_text("show/a") == "first" and io.read_text("show/b") == "second"
 }
