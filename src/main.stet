@@ -4,6 +4,7 @@
 import cli
 import exec
 import file_changes
+import file_details
 import io
 import sockets
 import system
@@ -58,6 +59,8 @@ claim never uses process.Process.start except [runner.run]
 // Nothing is delivered unless every round has succeeded.
 claim before Storage.deliver(_, _) { runner.run returned _ }
 claim never uses io.rename except [Storage.deliver]
+claim never uses file_details.copy_permissions except [Storage.deliver]
+claim never uses file_details.set_metadata except [Storage.deliver]
 
 // Once the renames have begun, no finished file is deleted.
 claim before io.remove(_, _) { io.rename never called }
@@ -67,6 +70,8 @@ claim before io.remove(_, _) { io.rename never called }
 claim never uses files except [
   files.read,
   file_changes.create_unnamed,
+  file_details.copy_permissions,
+  file_details.set_metadata,
   io.create_new,
   io.File.write_at,
   io.File.sync,

@@ -2,6 +2,7 @@
 // program ends. A stream to deliver is a draft beside its destination, until it's renamed.
 import codec
 import file_changes
+import file_details
 import io
 import tasks
 import ./destination { Destination, Values }
@@ -235,7 +236,30 @@ fn rename_draft(draft: Draft, to: Path, protected: [io.Stat]) {
     if protected.any(each => each.is_same_file(there)) { fail Occupied {} }
   }
 
+  if not draft.destination.blanks.is_empty() { prepare_to_replace(draft.file, to) }
   io.rename(draft.path, to, durable: false)
+}
+
+// Does for a filled-in name what `io.create_new` did at the start for a plain one: it refuses all
+// but a file, even through a link, and gives the draft that file's permissions.
+fn prepare_to_replace(draft: io.File, to: Path) {
+  followed = to.any_links()
+  earlier = file_details.metadata(followed, follow: true) else return
+  if earlier.kind is :folder { fail io.error(to, :is_folder) }
+  if earlier.kind is not :file { fail io.error(to, :not_file) }
+
+  are_copied = file_details.copy_permissions(io.open(followed), draft) catch e {
+    if e.reason is not :denied { fail e }
+    false
+  }
+
+  // The draft's group may not be that file's, so it and everyone else get the rights that both had.
+  if not are_copied {
+    common = (earlier.mode >> 3) & earlier.mode & 0o7
+    file_details.set_metadata(draft, mode: (earlier.mode & 0o700) | (common << 3) | common)
+  }
+
+  draft.sync()
 }
 
 // Tries every draft's folder, and returns the first problem.

@@ -157,3 +157,48 @@ test "a link to another of the run's files is replaced like any link" {
   _ = storage.deliver(peak_of("b"))
   expect io.read_text("show/a") == "first" and io.read_text("show/b") == "second"
 }
+
+fn mode_of(path: Path) -> Int? { file_details.metadata(path, follow: false)?.mode }
+
+test "a file under a filled-in name takes the permissions of the one that it replaces" {
+  // The last can't be opened, so only the rights that its group shares with everyone are kept.
+  (before, after) = each((0o600, 0o600), (0o664, 0o664), (0o444, 0o444), (0o264, 0o244))
+  io.save("scratch/target", "earlier")
+  file_details.chmod("scratch/target", before)
+  if each(true, false) {
+    file_details.make_symlink("../scratch/target", "show/b")
+  } else {
+    io.rename("scratch/target", "show/b", durable: false)
+  }
+
+  var storage = Storage.new()
+  _ = prepared(edit storage, `show/{peak}`)
+  _ = storage.deliver(peak_of("b"))
+  Disk.restart(each(0..4))
+  expect mode_of("show/b") == after and io.stat("show/b")?.size == 0
+}
+
+test "a filled-in name that leads to a folder or a pipe is a failed rename" {
+  io.make_folders("show/folder")
+  file_details.make_symlink("../scratch", "show/link")
+  file_details.make_pipe("show/pipe", 0o600)
+  (name, reason): (Str, system.FsError) =
+    each(("folder", :is_folder), ("link", :is_folder), ("pipe", :not_file))
+
+  var storage = Storage.new()
+  _ = prepared(edit storage, `show/{peak}`)
+  draft = storage.drafts[3].path.display()
+  expect storage.deliver(peak_of(name)) fails StorageError {
+    message: "can't deliver show/{name}: {reason}, but show/a was delivered;"
+      + " {draft} is kept for show/{name}",
+  }
+}
+
+test "a filled-in name replaces a file on a disk whose modes can't be changed" {
+  Fs.fixed_mode = 0o755
+  io.save("show/b", "earlier")
+  var storage = Storage.new()
+  _ = prepared(edit storage, `show/{peak}`)
+  _ = storage.deliver(peak_of("b"))
+  expect io.read_text("show/b") == ""
+}
