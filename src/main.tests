@@ -127,6 +127,12 @@ test "a disk that fills up fails the run" {
 const three_files = "--step tagged --reads upload --run tag --deliver early {leveling}"
   + " --step small --reads level --run shrink --deliver extra/fresh"
 
+// The same destinations, two of which are named after a measurement of the last round.
+const three_named_files = three_files
+    .replace("--deliver early", `--deliver ea{r}ly`)
+    .replace("extra/fresh", `extra/f{r}esh`)
+  + " --measure r --reads small --run letter"
+
 data Destination { path: Text, before: Text?, after: Text }
 
 const destinations: List<Destination> = [
@@ -143,6 +149,7 @@ fn set_up_three_files(failing: Str = "") {
     ("decode", "decoded"),
     ("level", "leveled!"),
     ("shrink", "small"),
+    ("letter", "r"),
   ]
   for (line, output) in outputs {
     var script = Script { steps: [:read_to_end, :stdout(output)] }
@@ -165,7 +172,8 @@ fn contents() -> List<Text?> { destinations.map(file => read_file(file.path)) }
 test "whatever fails, the exit code and the message say which destinations were replaced" {
   with_tool(() => {
     set_up_three_files()
-    (result, at_exit) = simulate(() => (run_command(three_files, input: "mp3"), contents()))
+    job = each(three_files, three_named_files)
+    (result, at_exit) = simulate(() => (run_command(job, input: "mp3"), contents()))
     power_loss()
 
     // A signal that comes while the report is being printed ends the program without a message.
@@ -189,9 +197,9 @@ test "whatever fails, the exit code and the message say which destinations were 
 fn drafts() -> List<Text> { files().filter(name => name.ends_with(".part")) }
 
 // Runs the job, and puts a folder in the place of `blocked` while its first round is running.
-fn run_blocked(blocked: Destination) -> CommandResult {
+fn run_blocked(job: Str, blocked: Destination) -> CommandResult {
   Exec.register_once("/bin/bash", Script { steps: [:stdout("-3"), :sleep(1m)] }, ["peak"])
-  tool = start_command(three_files, piped_input: "mp3".bytes)
+  tool = start_command(job, piped_input: "mp3".bytes)
   wait(10s)
   remove_file(blocked.path)
   write_file("{blocked.path}/in_the_way", "")
@@ -211,9 +219,9 @@ fn is_where_told(file: Destination, message: Str) -> Bool {
 test "whichever rename fails, and whatever else does, no finished file is lost" {
   with_tool(() => {
     set_up_three_files()
-    blocked = destinations[each(0..3)]
+    (job, blocked) = (each(three_files, three_named_files), destinations[each(0..3)])
     (result, were_all_found) = simulate(except: [:crash, :power_loss], () => {
-      ending = run_blocked(blocked)
+      ending = run_blocked(job, blocked)
       (ending, destinations.all(file => is_where_told(file, ending.stderr)))
     })
 
