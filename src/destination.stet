@@ -1,12 +1,16 @@
 // The FILE of `--deliver`. After its last slash, each `{NAME}` is a blank for a measurement's
 // value.
+import system
 import ./job
+import ./process { Measurement }
 
 // `before` is the plain text between this blank and the one before it.
 pub data Blank { before: Text, measure: Text }
 
-// The measurements' values, by name.
-pub type Values = Map<Text, Text>
+pub type Value = Text where can_fill(it)
+
+// By the measurement's name.
+pub type Values = Map<Text, Value>
 
 pub type Destination {
   pub readonly written: Path,
@@ -14,6 +18,7 @@ pub type Destination {
   pub readonly blanks: List<Blank>,
   ending: Text,  // the plain text after the last blank
 }
+  claim not @ending.has('/') and every blank in @blanks { not blank.before.has('/') }
 
 pub fn Destination.new(file: Setting) -> Destination {
   var blanks = List<Blank>(), plain = ""
@@ -38,7 +43,23 @@ pub fn can_fill(value: Str) -> Bool {
     and value.bytes.all(byte => byte is 'a'..='z' | 'A'..='Z' | '0'..='9' | '.' | '_' | '-')
 }
 
+// This leaves out the values that can't go into a name. A run fails if a blank has one of those.
+pub fn values_of(measurements: [Measurement]) -> Values {
+  claim every name, value in result {
+    any each in measurements { each.name == name and each.value == value }
+  }
+
+  var values = Values()
+  for each in measurements {
+    if Value.of(each.value) is some(value) { values[each.name] = value }
+  }
+
+  values
+}
+
 fn Destination.filled_name(self, values: Values) -> Text {
+  claim not result.has('/')
+
   var name = ""
   for blank in @blanks {
     name.add(blank.before)
@@ -48,9 +69,29 @@ fn Destination.filled_name(self, values: Values) -> Text {
   name + @ending
 }
 
-// Where the file goes. If the values didn't make a single name, no call would accept this path.
+// Whether `path` is FILE itself, or else a name in FILE's folder. No call accepts an invalid path.
+pub spec fn Destination.allows(self, path: Path) -> Bool {
+  if @blanks.is_empty() {
+    identical(path, @written)
+  } else {
+    not path.is_valid() or is_directly_in(path, @folder)
+  }
+}
+
+spec fn is_directly_in(path: Path, folder: Path) -> Bool {
+  system.components_of(path.bytes).last() is some(name)
+    and system.is_file_name(name)
+    and system.components_of(path.bytes) == system.components_of(folder.bytes) + [name]
+}
+
+// Where the file goes.
 pub fn Destination.path(self, values: Values) -> Path {
-  if @blanks.is_empty() { @written } else { "{@folder}/{@filled_name(values)}" }
+  claim @allows(result)
+
+  if @blanks.is_empty() { return @written }
+  name = @filled_name(values)
+  proof parts_one(name.bytes, '/')
+  @folder.inside(name) else panic("a value isn't empty, and doesn't begin with a dot")
 }
 
 // That path as the host would write it, without the "./" that a Path puts before a bare name.

@@ -25,9 +25,8 @@ test "each blank is filled, and all else stays as it was written" {
   expect filled(`{a}/plain`) == `{a}/plain`
 }
 
-test "a value that isn't a single name makes no path" {
-  odd: Values = Map.of_pairs([("a", each("..", ".", "../b", "b/c", "/b", "b/"))])
-  expect not Destination.new(each(`{a}`, `show/{a}`)).path(odd).is_valid()
+test "a value that isn't a single name can't be given to a destination" {
+  expect Value.of(each("..", ".", "../b", "b/c", "/b", "b/")) is none
 }
 
 test "a value may have only letters, digits, dots, underscores and dashes, and no dot first" {

@@ -11,6 +11,7 @@ import system
 import tasks
 import ./arguments
 import ./checksums { Checksums, FirstRuns }
+import ./destination
 import ./job
 import ./plan { Plan }
 import ./process
@@ -129,6 +130,11 @@ fn carry_out(plan: Plan, disk_limit: Size?, scratch: Path, edit storage: Storage
     any runner.run(_, used) returned _ { peak == used.peak }
   }
 
+  // Files are named after this run's measurements.
+  claim before Storage.deliver(_, given) {
+    any runner.run(_, _) returned taken { identical(given, destination.values_of(taken)) }
+  }
+
   storage.prepare(plan, scratch) catch e { fail Stopped { exit_code: refused, message: e.message } }
   {
     measurements = with Room = Ledger.new(disk_limit), Checksums = FirstRuns.new() {
@@ -139,7 +145,7 @@ fn carry_out(plan: Plan, disk_limit: Size?, scratch: Path, edit storage: Storage
 
     // Syncing may have been slow, and this is the last chance to heed a signal.
     if not tasks.yield_now() { fail process.Interrupted {} }
-    values = Map.of(measurements, each => (each.name, each.value))
+    values = destination.values_of(measurements)
     report.describe_run(measurements, storage.deliver(values), storage.peak)
   } catch e {
     message: Text = match e {

@@ -37,6 +37,11 @@ pub fn run(plan: Plan, edit storage: Storage) -> List<Measurement> {
     }
   }
 
+  // No value that goes into a file's name breaks the rule for those.
+  claim if succeeds {
+    every taken in result { is_usable(plan.job, taken) }
+  }
+
   // Only a step that's marked, and isn't delivered, is ever started a second time.
   claim before Process.start(name, _, _, _) { not was_started(name) or may_run_again(plan, name) }
 
@@ -84,6 +89,8 @@ pub fn run(plan: Plan, edit storage: Storage) -> List<Measurement> {
       id < plan.job.steps.size and is_measured_by(plan.job.steps[id], taken)
     }
 
+    invariant every _, taken in measurements { is_usable(plan.job, taken) }
+
     run_round(plan, round, storage, edit measurements)
     storage.record_usage()
     storage.release(plan, round)
@@ -116,7 +123,9 @@ fn run_round(plan: Plan, round: Size, storage: Storage, edit measurements: Measu
   claim not is_any_left_running()
   claim every id, taken in measurements {
     ((old measurements).get(id) is some(earlier) and identical(earlier, taken))
-      or (id < plan.job.steps.size and is_measured_by(plan.job.steps[id], taken))
+      or (id < plan.job.steps.size
+        and is_measured_by(plan.job.steps[id], taken)
+        and is_usable(plan.job, taken))
   }
 
   // All of the round's flows are carried, and only once.
@@ -160,7 +169,9 @@ fn run_round(plan: Plan, round: Size, storage: Storage, edit measurements: Measu
   for at, id in measures {
     invariant every each, value in measurements {
       ((old measurements).get(each) is some(earlier) and identical(earlier, value))
-        or (each < plan.job.steps.size and is_measured_by(plan.job.steps[each], value))
+        or (each < plan.job.steps.size
+          and is_measured_by(plan.job.steps[each], value)
+          and is_usable(plan.job, value))
     }
 
     measurements[id] = taken[at]
@@ -174,12 +185,21 @@ fn measure_all(job: Job, ids: [Size], processes: Processes) -> List<Measurement>
     }
   }
 
+  claim if succeeds {
+    every taken in result { is_usable(job, taken) }
+  }
+
   tasks.map(ids, id => take_measurement(job, processes[id]))
 }
 
 // A value that's no good for a file's name fails its step now, before anything that needs it
 // starts.
 fn take_measurement(job: Job, running: Process) -> Measurement {
+  claim if succeeds { is_taken_from(running, result) and is_usable(job, result) }
+
+  // Other measurements are free.
+  claim every Process.measure(_) returned taken { succeeds == is_usable(job, taken) }
+
   taken = running.measure()
   if not destination.can_fill(taken.value) and job.names_a_file_after(taken.name) {
     fail StepFailed {

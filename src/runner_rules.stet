@@ -28,6 +28,17 @@ spec fn is_measured_by(step: Step, measurement: Measurement) -> Bool {
     }
 }
 
+// Whether the value is fit for each file's name that it goes into.
+spec fn is_usable(job: Job, measurement: Measurement) -> Bool {
+  every step in job.steps {
+    if step.destination is some(file) {
+      every blank in file.blanks {
+        if blank.measure == measurement.name { destination.can_fill(measurement.value) }
+      }
+    }
+  }
+}
+
 // Whether `given` has just the measurements that `step` needs, each from its own step's command.
 spec fn has_its_measurements(plan: Plan, step: Step, given: [Measurement]) -> Bool {
   given.size == step.needs.size and every at, measure in step.needs {

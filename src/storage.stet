@@ -183,6 +183,11 @@ pub fn Storage.deliver(edit self, values: Values) -> List<Delivery> {
     }
   }
 
+  // No value sends a file into another folder.
+  claim before io.rename(from, to, _) {
+    any _, draft in old @drafts { identical(from, draft.path) and draft.destination.allows(to) }
+  }
+
   claim identical(@drafts, old @drafts) or @drafts.is_empty()
 
   deliveries = @drafts.map((_, draft) => {

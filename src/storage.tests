@@ -1,5 +1,6 @@
 import file_details
 import system { FakeDisk }
+import ./destination { Value }
 import ./job { Job }
 import ./samples { delivered, measure }
 
@@ -91,7 +92,7 @@ test "a path that won't work is found at the start, and leaves no draft" {
   expect io.list_names("show") == ["a"]
 }
 
-fn peak_of(value: Str) -> Values { Map.of_pairs([("peak", copy value)]) }
+fn peak_of(value: Str) -> Values { Map.of_pairs([("peak", Value(value))]) }
 
 test "a name that's too long once it's filled in is a failed rename" {
   var storage = Storage.new()
