@@ -90,7 +90,6 @@ pub fn Destination.path(self, values: Values) -> Path {
 
   if @blanks.is_empty() { return @written }
   name = @filled_name(values)
-  proof parts_one(name.bytes, '/')
   @folder.inside(name) else panic("a value isn't empty, and doesn't begin with a dot")
 }
 
