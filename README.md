@@ -38,7 +38,7 @@ peak disk use: 44 bytes
 | `--reads NAME` | `upload`, or a step's stream. The first is standard input, and any more are /dev/fd/3, /dev/fd/4 and so on. All are pipes. |
 | `--needs NAME` | A measurement to wait for. The command gets it as the variable `$NAME`. |
 | `--size SIZE` | An estimate, such as `600M`. By default it's that of the largest input, or of the upload if there's none. |
-| `--deliver FILE` | Saves the stream as FILE, once every step has succeeded. |
+| `--deliver FILE` | Saves the stream as FILE, once every step has succeeded. A `{NAME}` in the file's name is filled in, as below. |
 | `--repeatable` | The command may run more than once. It's refused after `--measure`. |
 
 `--upload-size` estimates the upload (100M by default), and `--scratch FOLDER` says where to park ($TMPDIR or /tmp by default). "Peak disk use" counts the parked streams and the files to deliver together.
@@ -50,6 +50,30 @@ A file to deliver is written as a draft beside its destination, and renamed at t
 ```text
 readonce: can't deliver b.txt: it's a folder, but a.txt was delivered; ./b.txt.ef90bf5f2779.part is kept for b.txt
 ```
+
+## Naming a file after a measurement
+
+Podcast apps cache an episode by its address, so this puts a checksum in the name:
+
+```sh
+echo abc | out/readonce \
+  --step episode --reads upload --run 'tr a-z A-Z' --deliver 'episode-{hash}.txt' \
+  --measure hash --reads episode --run 'md5sum | cut -c1-8'
+```
+```text
+round 1: upload episode hash
+estimated peak parked: 0 B
+measured hash: 6d0b865b
+delivered episode-6d0b865b.txt: 4 bytes
+peak parked: 0 bytes
+peak disk use: 4 bytes
+```
+
+After FILE's last `/`, each `{NAME}` is replaced by the value of that measurement, and the job is refused if it has none. Other braces, as in `{}`, `{Title}` or a folder's name, are plain text. The step needs no `--needs` for this, and doesn't wait or get the variable, so the measurement can come from any round.
+
+Such a value may have only ASCII letters, digits, `.`, `_` and `-`, and may not begin with a dot. Any other fails the run, and nothing is delivered. That's why the example has `cut`: `md5sum` alone prints spaces and a `-` after the sum.
+
+A name that the system won't take is a failed rename. So is one that comes to the same as another step's, so that neither file is lost.
 
 ## Fitting on a small disk
 
@@ -127,7 +151,7 @@ The numbers are those of the rules in NOTES.md. A step's command is its whole `-
 - Only tested: that a waiting step is joined to the parked stream by streams, on random jobs, that a plan costs the least, against trying every plan for small jobs, that it's no worse than with the marks taken off, and that a dozen marked steps in three rounds don't cut the search short.
 
 **6. A failed step delivers nothing.**
-- Proved: no file is renamed until every step's command has exited with 0, and then only a draft, onto its own step's destination. The program has no other way to change or remove an earlier file.
+- Proved: no file is renamed until every step's command has exited with 0, and then only a draft, onto its own step's destination, with this run's measurements filled in. The program has no other way to change or remove an earlier file.
 - Only tested, with three destinations under disk faults, signals, kills and power cuts: that each has its earlier contents or all of the new, that exit code 0 means all are durable, and that a delivery which fails partway names just the files that it replaced.
 
 **7. The reported peak is real.**
@@ -141,6 +165,7 @@ The numbers are those of the rules in NOTES.md. A step's command is its whole `-
 **9. A finished file isn't thrown away.**
 - Proved: once a rename has been tried, the program removes no file.
 - Only tested, with each of three renames failing under disk faults and signals: that each finished file is whole and where the message says, that it's still there after a power cut unless the message says that a sync failed, and that a run which stops before its renames removes its drafts.
+- Only tested, on examples: that a filled-in name doesn't replace another of the run's files.
 
 **10. Only a marked step runs twice.**
 - Proved: a command is only started a second time if its step is marked and isn't delivered.
@@ -152,3 +177,11 @@ The numbers are those of the rules in NOTES.md. A step's command is its whole `-
 **12. The disk limit holds.**
 - Proved: no write is made until the run's one ledger has allowed that file's new length. The ledger allows it just when the total would be within the limit, and only gives a stream's room back once the run no longer has its file.
 - Only tested: reading SIZE, the estimate and its refusal, and that room does come back. Runs are tried at their exact peak and a byte below, on random plans, and with several streams racing for the room.
+
+**13. A value can't choose a folder.**
+- Proved: a draft is only renamed to FILE itself, or to a single name in the folder that was taken from FILE, whatever the measurements are. No run gets as far as delivering if a value for a name breaks the rule on its characters, and no other measurement is held to that rule.
+- Only tested: taking the folder and each `{NAME}` from FILE, which characters the rule allows, the text of the filled-in name, and that the file takes the permissions of the one that it replaces.
+
+**14. A file's name doesn't change the plan.**
+- Proved: a step needs just the measurements that its `--needs` name, and a job is refused if a `{NAME}` that was found isn't one of its measurements.
+- Only tested, on random jobs: that the plan is the same as with plain names.
