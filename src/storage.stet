@@ -188,6 +188,14 @@ pub fn Storage.deliver(edit self, values: Values) -> List<Delivery> {
     any _, draft in old @drafts { identical(from, draft.path) and draft.destination.allows(to) }
   }
 
+  // Only a draft's permissions are changed, and never an earlier file's.
+  claim before prepare_to_replace(changed, _) {
+    any _, draft in old @drafts { identical(changed, draft.file) }
+  }
+
+  claim never uses file_details.copy_permissions except [prepare_to_replace]
+  claim never uses file_details.set_metadata except [prepare_to_replace]
+
   claim identical(@drafts, old @drafts) or @drafts.is_empty()
 
   deliveries = @drafts.map((_, draft) => {
@@ -248,6 +256,12 @@ fn rename_draft(draft: Draft, to: Path, protected: [io.Stat]) {
 // Does for a filled-in name what `io.create_new` did at the start for a plain one: it refuses all
 // but a file, even through a link, and gives the draft that file's permissions.
 fn prepare_to_replace(draft: io.File, to: Path) {
+  claim before file_details.copy_permissions<io.File, io.File>(_, changed, _) {
+    identical(changed, draft)
+  }
+
+  claim before file_details.set_metadata<io.File>(file: changed) { identical(changed, draft) }
+
   followed = to.any_links()
   earlier = file_details.metadata(followed, follow: true) else return
   if earlier.kind is :folder { fail io.error(to, :is_folder) }
