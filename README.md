@@ -122,7 +122,11 @@ With more than two branches, it needs one of each but the last. Don't mark a ste
 
 ## What's proved, and what's tested
 
-The numbers are those of the rules in NOTES.md. A step's command is its whole `--run` line. The proofs are about the calls that this program makes and the answers that it gets. They trust the system's pipes, files and processes, and don't limit what your commands do.
+The numbers are those of the rules in NOTES.md. A step's command is its whole `--run` line. The proofs are about the calls that this program makes and the answers that it gets. They trust Stet's libraries and the system's pipes, files and processes, and don't limit what your commands do. REVIEWS.md lists the known bugs.
+
+Two gaps are shared by all the rules:
+- That a good job finishes, and that its files are then delivered, is only tested.
+- SIGKILL or a second Ctrl-C ends the program on the spot, with no message. Drafts stay behind, a delivery may be half done, and a step may see its input end early.
 
 **The job is the one that you described.**
 - Proved: each option goes to the step before it, and no step gets an input, a destination or a `--repeatable` that its options didn't name. The job that runs has the upload and just those steps, each with its own command, destination and mark, and with the streams and measurements that it named. No job runs in which a step has a second `--run`, `--size` or `--deliver`.
@@ -130,32 +134,32 @@ The numbers are those of the rules in NOTES.md. A step's command is its whole `-
 
 **1. Measurements come first.**
 - Proved: whenever a command starts, it gets this program's environment, with just the measurements that its step needs added. Each is the whole output of the command of the step with that name, without the space around it, and that command has exited with 0.
-- Only tested: that empty, overlong or binary output fails the step, and that other output doesn't.
+- Only tested: that empty, overlong or binary output fails the step, that other output doesn't, and that the value reaches the command unchanged. A few private-use characters are known to be changed on the way.
 
 **2. A parked stream outlasts its readers.**
-- Proved: during a run, a parked stream is only released once every run so far has exited with 0 and no later one reads it, and nothing else closes it or cuts it short. If the run fails, each command that hadn't succeeded is stopped before the streams go.
+- Proved: during a run, a parked stream is only deleted once every run so far has exited with 0 and no later one reads it, and nothing else closes it or cuts it short. If the run fails, each command that hadn't succeeded is stopped before the streams go.
 - Only tested: that stopping a command also ends what it started, and that one which needs the terminal fails the run.
 
 **3. A circle is refused.**
-- Proved: steps that wait for each other in a circle are always refused, and then the upload isn't read and no command starts. Steps with no circle are accepted unless they have one of the mistakes in src/job_rules.stet, or an estimate that would come to 8 EiB if every step had it. Exit code 2 always means that none of the upload was read.
-- Only tested: which names are well formed, and the messages.
+- Proved: steps that wait for each other in a circle are always refused, and then the upload isn't read and no command starts. Steps with no circle pass this check, unless they have a mistake such as an unknown name or an unused stream (src/job_rules.stet has the list), or an absurdly large estimate. Exit code 2 always means that none of the upload was read.
+- Only tested: which names are well formed, the messages, and the other refusals, such as for a bad option, `--disk-limit` or a folder that can't be written.
 
 **4. Each step is offered all of each stream.**
-- Proved: each round runs once, and relays each of its streams once, the upload included, whose own pipe is never a command's input. Each of a step's pipes is given to a relay of the stream that it reads there. A relay sends each reader the stream in order, with nothing skipped or repeated, however the writes are split and whatever the other readers do. It only closes a pipe once the reader has had it all or has stopped reading. It writes all of the stream to that stream's own file, if it's parked or delivered, and later rounds read that file.
-- Checked on every call: that no relay is given the same pipe twice.
-- Only tested: that the pipes reach the command as the right descriptors, that no pipe is given to a second relay, that branches which meet again never jam, and memory use, on an hour of audio and on random plans.
+- Proved: each round runs once. The upload is read once, by this program, and no command gets the upload's own pipe. Each of a step's pipes is sent the stream that the step reads there, in order, with nothing skipped or repeated, whatever the other readers do. While the run goes on, a pipe is only closed once its reader has had it all or has stopped reading. A stream that's parked or delivered is written whole to its own file, and later rounds read that file.
+- Checked on every call: that no pipe is listed twice among a stream's readers.
+- Only tested: that the pipes reach the command as the right descriptors, that nothing else is sent down the same pipe, that branches which meet again never jam, and memory use, on an hour of audio and on random plans.
 
 **5. Streams are only parked for measurements.**
-- Proved, even if the search is cut short: a plan has the fewest rounds possible. A stream is parked only if a later round reads it and it's neither delivered nor repeated, and each round after the first has a step that needs a measurement from the round before. A plan has a repeated step in just the rounds that read it.
-- Checked on every call: a plan from the search for repeats only replaces the one that repeats nothing if it costs less and has no more rounds.
-- Only tested: that a waiting step is joined to the parked stream by streams, on random jobs, that a plan costs the least, against trying every plan for small jobs, that it's no worse than with the marks taken off, and that a dozen marked steps in three rounds don't cut the search short.
+- Proved, even if the search is cut short: a plan has the fewest rounds possible. A stream is parked only if a later round reads it and it's neither delivered nor repeated, and each round after the first has a step that needs a measurement from the round before. A repeated step runs in just the rounds that read it.
+- Checked on every call: a plan with repeats is only chosen if it's better than the plan without them, and has no more rounds.
+- Only tested: that a stream isn't parked for an unrelated step's sake, and that a plan parks the least, which is compared with every other plan for small jobs. It's also only tested that marks never make a plan worse, and that a dozen marked steps in three rounds don't cut the search short.
 
 **6. A failed step delivers nothing.**
-- Proved: no file is renamed until every step's command has exited with 0, and then only a draft, onto its own step's destination, with this run's measurements filled in. The program has no other way to change or remove an earlier file.
+- Proved: no file is renamed until every step's command has exited with 0, and then only a draft, onto its own step's destination. Rule 13 says how much of that is proved for a name with a `{NAME}`. The program has no other way to change or remove an earlier file.
 - Only tested, with three destinations under disk faults, signals, kills and power cuts: that each has its earlier contents or all of the new, that exit code 0 means all are durable, and that a delivery which fails partway names just the files that it replaced.
 
 **7. The reported peak is real.**
-- Proved: after each round, and before anything is released, every parked stream and draft is counted once, at the length that the system gives. The report is handed the largest sums.
+- Proved: after each round, and before anything is deleted, every parked stream and draft is counted once, at the length that the system gives. The report is handed the largest sums.
 - Only tested: that those are the true peaks, and are printed rightly. They're compared with the lengths in /proc on random plans with real commands, and with the smallest simulated disk that a run fits on.
 
 **8. A failure inside a pipeline is seen.**
@@ -163,7 +167,7 @@ The numbers are those of the rules in NOTES.md. A step's command is its whole `-
 - Only tested, on random pipelines with real commands: that the code is then 0 just when all of the pipeline's commands succeeded, or the last one after `set +o pipefail;`, and that no startup file changes this.
 
 **9. A finished file isn't thrown away.**
-- Proved: once a rename has been tried, the program removes no file.
+- Proved: once a rename has been tried, the program removes no file, other than by renaming a draft onto it.
 - Only tested, with each of three renames failing under disk faults and signals: that each finished file is whole and where the message says, that it's still there after a power cut unless the message says that a sync failed, and that a run which stops before its renames removes its drafts.
 - Only tested, on examples: that a filled-in name doesn't replace another of the run's files.
 
@@ -175,12 +179,12 @@ The numbers are those of the rules in NOTES.md. A step's command is its whole `-
 - Only tested: the message, and that each run's measurements have the same values.
 
 **12. The disk limit holds.**
-- Proved: no write is made until the run's one ledger has allowed that file's new length. The ledger allows it just when the total would be within the limit, and only gives a stream's room back once the run no longer has its file.
-- Only tested: reading SIZE, the estimate and its refusal, and that room does come back. Runs are tried at their exact peak and a byte below, on random plans, and with several streams racing for the room.
+- Proved: each write to a parked stream or a draft is counted before it's made, and is allowed just when the total would be within the limit. A stream counts until the run no longer has its file.
+- Only tested: reading SIZE, the estimate and its refusal, and that a deleted stream stops counting. Runs are tried at their exact peak and a byte below, on random plans, and with several streams racing for the room.
 
 **13. A value can't choose a folder.**
-- Proved: a draft is only renamed to FILE itself, or to a single name in the folder that was taken from FILE, whatever the measurements are. No run gets as far as delivering if a value for a name breaks the rule on its characters, and no other measurement is held to that rule.
-- Only tested: taking the folder and each `{NAME}` from FILE, which characters the rule allows, the text of the filled-in name, and that the file takes the permissions of the one that it replaces.
+- Proved: a draft is only renamed to FILE itself, or to a single name in the folder that was taken from FILE, whatever the measurements are. A value can still choose which file in that folder is replaced. No run gets as far as delivering if a value for a name breaks the rule on its characters, and no other measurement is held to that rule.
+- Only tested: taking the folder and each `{NAME}` from FILE, which characters the rule allows, that each `{NAME}` gets its own measurement's value, and that the file takes the permissions of the one that it replaces.
 
 **14. A file's name doesn't change the plan.**
 - Proved: a step needs just the measurements that its `--needs` name, and a job is refused if a `{NAME}` that was found isn't one of its measurements.
