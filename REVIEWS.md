@@ -46,3 +46,42 @@ Each of these follows from the ticket, README.md or NOTES.md. Each was tried, an
 - **A stream that never ends hangs the run,** even after its only reader has finished, as a looped music bed would: `--step bed --run yes`, read by `head`. Only NOTES.md says so.
 - **`--disk-limit` refuses a job that another plan would fit.** A job was refused at an estimated 20 MiB, and came to 10 MiB in as many rounds once a needless `--needs` held back a delivered step.
 - **After SIGKILL a step often takes a part for the whole.** In 27 of 40 tries, a step saw its input end and went on to write a file.
+
+## 2027-01-08, of 26fe255
+
+This review looked where the one above didn't. The code is the same, so that one's findings still stand.
+
+### What was tried
+- Disk: the space that the file system really had in use during a run, a parked stream of 5 GiB at exactly its limit, failed writes and syncs, and an empty, relative or linked $TMPDIR.
+- Permissions, without root's power to override them: folders that can't be written or can't be read, earlier files with modes down to 000, and a umask of 777. Groups that can't be kept weren't tried.
+- Uploads: a socket that's reset, a pipe that doesn't block, a file that's partly read already, and a folder.
+- Steps: those that fail while their reader is busy, close one input early, or run under `timeout` or `setsid`. Also a chain of 1,600 commands, and a join of 64 branches in either order.
+- Plans: 2,000 random jobs with a dozen marked steps in three rounds, among up to 22 other steps. No search was cut short.
+
+### Bugs, worst first
+
+**1. A run takes more disk than `--disk-limit`, and more than it reports,** just after a round whose parked stream is deleted.
+- Input: run this on a quiet disk (this was ext4), and sample the space in use every millisecond, by `statvfs`.
+  ```sh
+  head -c 600M /dev/zero | readonce --upload-size 600M --disk-limit 1200M --scratch . \
+    --measure a --reads upload --run 'wc -c' \
+    --step leveled --reads upload --needs a --run cat \
+    --measure b --reads leveled --run 'wc -c' \
+    --step encoded --reads leveled --needs b --run cat --deliver out
+  ```
+- Right: at most 1,200 MiB. Rule 12 has the limit hold "even for a moment", rule 7 has the reported peak real, and NOTES.md says that a parked stream's "space is freed when the round of its last reader ends".
+- Seen: 1,229 to 1,260 MiB in six runs of six, each with exit code 0 and a reported peak of exactly 1,200 MiB. Round 3 was writing while the upload's space was still taken. With `sleep 2; cat` as the last command, it was 1,200 MiB in three runs of three.
+- Also: it grows with the stream. A job that parked 2 GiB and then wrote 2 GiB from /dev/zero took up to 2,403 MiB under a limit of 2,048. The space came back after about a tenth of a second. A disk with only the limit to spare wasn't tried.
+
+**2. A failed step goes unnoticed for as long as its reader is busy with another input.** Nothing wrong is delivered, but the run can go on for the whole of a slow upload.
+- Input: an outro that fails at once, and is to follow the upload.
+  ```sh
+  (sleep 20; echo talk) | readonce \
+    --step outro --run 'head -c 100K /dev/zero; echo failing >&2; exit 1' \
+    --step joined --reads upload --reads outro --run 'cat - /dev/fd/3' --deliver o
+  ```
+- Right: the run fails at once, as it does after 6 ms with `1K` in place of `100K`. NOTES.md says that a failed step "stops the running commands".
+- Seen: "failing" came after 4 ms, and "outro exited with 1" only after 20 s, when the upload had ended. The same happened with 65K to 190K of output, and with a longer stream whose command was killed while it waited.
+
+### For the owner to decide
+- **Ctrl-\ (SIGQUIT) and a CPU limit's SIGXCPU leave the drafts behind,** with no message that names them. README.md only promises to clean up after three other signals. Should these two be added?
