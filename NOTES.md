@@ -1,8 +1,5 @@
 # Notes
 
-## Open questions
-- What should happen when two files of one run come to the same filled-in name? The ticket has each replace any file of that name, but rule 9 forbids losing a finished one. So the first is delivered, and the second is a failed rename, whose draft stays.
-
 ## Rules that must always hold
 1. No step starts before the measurements that it needs have come from commands that succeeded.
 2. A parked stream is deleted only after its last reader has finished.
@@ -49,6 +46,7 @@
 - A delivered stream is never parked as well: later rounds read its draft, `FILE.<random>.part`. A run that fails or is interrupted before the renames begin removes its drafts, unless it's killed outright or crashes. A draft's name is 18 bytes longer than FILE, so on most disks a name of over 237 bytes is refused. That's FILE as it was written, with any `{NAME}` still in it, and a filled-in name may be as long as the disk allows.
 - A scratch folder or a destination that can't be written, or two steps with one destination, is refused before the upload is read. A dry run doesn't check these.
 - A filled-in name is only looked at when its file's turn comes. It's a failed rename if it leads to a folder, a pipe or a device, or if another of the run's finished files is there.
+- If two files of one run come to the same filled-in name, the first is delivered, and the second is a failed rename, whose draft stays.
 - A file that replaces another takes its permissions. Under a filled-in name it takes them just before the rename, and doesn't take extended attributes. Until then its draft has those of any new file.
 - Delivery renames the drafts one by one, replacing any file or symbolic link of that name. It stops at the first that fails, and that draft and the rest stay. Either way it then syncs all of their folders. If a sync fails, the message names the first that did, and every file that was replaced, and a power cut may still undo those or lose a draft.
 - A draft that something else has removed is named as missing, and not as kept.
