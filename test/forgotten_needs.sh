@@ -1,0 +1,35 @@
+#!/bin/sh
+# Lines that use a measurement without --needs, with real commands.
+set -eu
+. "$(dirname "$0")/helpers.sh"
+printf '100\n-250\n50\n' > upload
+echo earlier > episode.txt
+
+expect_exit 2 --measure gain --reads upload --run 'wc -l' \
+  --step leveled --reads upload --deliver episode.txt --run "awk -v g=\$gain '{print \$1 * g}'"
+expect_text err 'leveled has $gain in its line, but no --needs gain'
+[ ! -s out ]
+
+# A line may use its own name, a longer name, a bare word and a measurement that it needs.
+expect_exit 0 --measure gain --reads upload --run 'gain=$(wc -l) && echo $gain' \
+  --measure found \
+  --run 'gain_db=6 gains=2 gainX=1 && echo gain $gain_db ${gains} $gainX && cat episode.txt*' \
+  --measure label --needs gain --run 'echo ${gain}dB'
+diff - out << END
+round 1: upload gain found
+round 2: label
+estimated peak parked: 0 B
+measured gain: 3
+measured found: gain 6 2 1 earlier
+measured label: 3dB
+peak parked: 0 bytes
+peak disk use: 0 bytes
+END
+
+# It doesn't get a measurement through another that needs it, and a dry run says so too.
+expect_exit 2 --dry-run --measure label --needs gain --run 'echo $gain ${loudness:-0}dB' \
+  --measure gain --needs loudness --run 'echo $((-16 - loudness))' \
+  --measure loudness --reads upload --run 'sort -n | tail -n 1'
+expect_text err 'label has $loudness in its line, but no --needs loudness'
+[ ! -s out ]
+expect_tidy
