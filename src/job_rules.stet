@@ -41,6 +41,7 @@ spec fn has_mistake(declarations: [Declaration]) -> Bool {
     or not has_distinct_names(declarations)
     or not has_known_names(declarations)
     or not uses_every_stream(declarations)
+    or not needs_what_it_uses(declarations)
 }
 
 spec fn is_runnable(declaration: Declaration) -> Bool {
@@ -83,6 +84,39 @@ spec fn uses_every_stream(declarations: [Declaration]) -> Bool {
 spec fn is_read(declarations: [Declaration], name: Str) -> Bool {
   any each in declarations { each.reads.has(name) }
 }
+
+// Whether each line that uses another step's measurement belongs to a step that needs it.
+spec fn needs_what_it_uses(declarations: [Declaration]) -> Bool {
+  every user in declarations {
+    every other in declarations {
+      if other.output is :measurement
+          and other.name != user.name
+          and user.command is some(line)
+          and has_variable(line.bytes, other.name.bytes) {
+        user.needs.has(other.name)
+      }
+    }
+  }
+}
+
+// Whether the line has `$NAME` or `${NAME`.
+spec fn has_variable(line: [u8], name: [u8]) -> Bool {
+  any at, byte in line {
+    byte == '$' and is_whole_name(line, if line.get(at + 1) == '{' { at + 2 } else { at + 1 }, name)
+  }
+}
+
+// Whether `name` is all of the ASCII letters, digits and underscores from `start` on.
+spec fn is_whole_name(line: [u8], start: Int, name: [u8]) -> Bool {
+  end = start + name.size
+  0 <= start
+    and end <= line.size
+    and line[start..end] == name
+    and every at in start..end { is_in_a_name(line[at]) }
+    and (end == line.size or not is_in_a_name(line[end]))
+}
+
+spec fn is_in_a_name(byte: u8) -> Bool { byte is 'a'..='z' | 'A'..='Z' | '0'..='9' | '_' }
 
 // Whether some estimate would come to 8 EiB if every step had it.
 spec fn is_too_large(upload_size: Int, declarations: [Declaration]) -> Bool {
