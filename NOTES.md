@@ -15,6 +15,7 @@
 12. The run's parked streams and drafts never hold more than `--disk-limit`, even for a moment.
 13. A measurement's value can never send a file into another folder.
 14. Naming a file after a measurement never changes the plan.
+15. No job runs whose line has `$NAME` or `${NAME` for another step's measurement that it doesn't need.
 
 ## Other rules
 - A marked step either runs once, or is repeated: it runs in just the rounds that read it, and is never parked. Each run gets the same measurements and all of its inputs, which are kept until its last run unless they're repeated too.

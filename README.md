@@ -51,6 +51,20 @@ A file to deliver is written as a draft beside its destination, and renamed at t
 readonce: can't deliver b.txt: it's a folder, but a.txt was delivered; ./b.txt.ef90bf5f2779.part is kept for b.txt
 ```
 
+## A forgotten `--needs`
+
+A job is refused, even in a dry run, if a step's line has `$NAME` or `${NAME` for another step's measurement that it doesn't need:
+
+```text
+readonce: leveled has $gain in its line, but no --needs gain
+```
+
+NAME is all of the ASCII letters, digits and `_` that follow, so `$gain_db` is another name. This goes by the text alone, whatever the quotes, which has two limits.
+
+**Other uses aren't seen,** such as a bare name in `$((sample * gain))`, `${#gain}`, or a use inside a script that the line starts. Without `--needs`, those don't get the measurement.
+
+**A line's own variable may have to be renamed.** If another step measures `n`, then `n=$(wc -c) && echo $n` is refused, and so is `awk '{print $n}'`.
+
 ## Naming a file after a measurement
 
 Podcast apps cache an episode by its address, so this puts a checksum in the name:
@@ -141,7 +155,7 @@ Two gaps are shared by all the rules:
 - Only tested: that stopping a command also ends what it started, and that one which needs the terminal fails the run.
 
 **3. A circle is refused.**
-- Proved: steps that wait for each other in a circle are always refused, and then the upload isn't read and no command starts. Steps with no circle pass this check, unless they have a mistake such as an unknown name or an unused stream (src/job_rules.stet has the list), or an absurdly large estimate. Exit code 2 always means that none of the upload was read.
+- Proved: steps that wait for each other in a circle are always refused, and then the upload isn't read and no command starts. Steps with no circle pass this check, unless they have a mistake such as an unknown name, an unused stream or a forgotten `--needs` (src/job_rules.stet has the list), or an absurdly large estimate. Exit code 2 always means that none of the upload was read.
 - Only tested: which names are well formed, the messages, and the other refusals, such as for a bad option, `--disk-limit` or a folder that can't be written.
 
 **4. Each step is offered all of each stream.**
@@ -189,3 +203,7 @@ Two gaps are shared by all the rules:
 **14. A file's name doesn't change the plan.**
 - Proved: a step needs just the measurements that its `--needs` name, and a job is refused if a `{NAME}` that was found isn't one of its measurements.
 - Only tested, on random jobs: that the plan is the same as with plain names.
+
+**15. A forgotten `--needs` is refused.**
+- Proved: a job is refused, before the upload is read, if a line has `$NAME` or `${NAME` for another step's measurement that its step doesn't need. No other variable gets a job refused.
+- Only tested: the message and the exit code.

@@ -148,6 +148,7 @@ pub fn Job.new(upload_size: Size, declarations: [Declaration]) -> Job {
   }
 
   check_total_size(steps)
+  check_variables(declarations)
   Job { steps }
 }
 
@@ -245,6 +246,46 @@ fn check_reference(user: Declaration, name: Str, wanted: Output, outputs: Map<Te
       "{user.name} asks for the {wanted.noun} \"{name}\", and there's no such {wanted.noun}"
     )
   }
+}
+
+// A step that doesn't need a measurement wouldn't wait for it, and would find its variable empty.
+fn check_variables(declarations: [Declaration]) {
+  claim succeeds == needs_what_it_uses(declarations)
+
+  var measures = Set<Text>()
+  for each in declarations {
+    if each.output is :measurement { measures.add(each.name) }
+  }
+
+  prove every name: Text {
+    measures.has(name)
+      == any each in declarations { each.output is :measurement and each.name == name }
+  }
+
+  for user in declarations {
+    line = user.command else continue
+    for name in variables_in(line) {
+      if measures.has(name) and name != user.name and not user.needs.has(name) {
+        fail refusal("{user.name} has ${name} in its line, but no --needs {name}")
+      }
+    }
+  }
+}
+
+const variable_chars = ascii_set_where(byte => byte is 'a'..='z' | 'A'..='Z' | '0'..='9' | '_')
+
+// The NAME of each `$NAME` and `${NAME`. This goes by the text alone, whatever the quotes.
+fn variables_in(line: Str) -> List<Text> {
+  claim every name: Text { result.has(name) == has_variable(line.bytes, name.bytes) }
+
+  var names = List<Text>()
+  for at, byte in line.bytes {
+    if byte != '$' { continue }
+    start = if line.get(at + 1) == '{' { at + 2 } else { at + 1 }
+    names.push(line[start..line.bytes.skip(start, variable_chars)])
+  }
+
+  names
 }
 
 // The planner adds estimates up as Ints.

@@ -64,6 +64,47 @@ test "a step doesn't wait for the measurement in its file's name, so that makes 
   expect job.steps[1].name == "a" and job.steps[1].needs == []
 }
 
+fn complaint_about(line: Str) -> Text {
+  complaint([
+    Declaration { ..delivered("level", "upload", "peak"), command: line },
+    Declaration { ..measure("gain", "upload"), command: "gain=1; echo $gain" },
+    measure("peak", "upload", "gain"),
+  ])
+}
+
+test "a line can't use a measurement that its step doesn't need, whatever the quotes" {
+  line = each(
+    `$gain`,
+    `${gain}dB`,
+    `${gain:-0}`,
+    `${gain`,
+    `'$gain'`,
+    `\$gain`,
+    `$$gain`,
+    `é$gainé`,
+    `$peak$gain.0`,
+    `${x:-$gain}`,
+    `true # $gain`,
+  )
+  expect complaint_about(line) == "level has $gain in its line, but no --needs gain"
+}
+
+test "a line may have any other variable, and a measurement's bare name" {
+  line = each(
+    `$peak`,
+    `$level $upload`,
+    `$gains $gain_ $gain2 $gainX`,
+    `$_gain $1gain $Gain $gai`,
+    `$((gain))`,
+    `$ gain`,
+    `${{gain`,
+    `${#gain}`,
+    `$`,
+    `${`,
+  )
+  expect complaint_about(line) == "accepted"
+}
+
 test "a stream that would be thrown away is refused" {
   expect complaint([]) == "no step reads the upload"
   expect complaint([stream("pcm", "upload")]) == "pcm is neither read nor delivered"
