@@ -1,8 +1,8 @@
 // These tests run the real main on a simulated machine.
 import exec { Script }
 import server/scenarios {
-  CommandResult, main_host, power_loss, read_file, remove_file, run_command, set_disk_fault,
-  start_command, wait, write_file,
+  CommandResult, becomes_true, main_host, power_loss, read_file, remove_file, run_command,
+  set_disk_fault, start_command, wait, write_file,
 }
 
 with scenarios
@@ -195,6 +195,22 @@ test "whatever fails, the exit code and the message say which destinations were 
 }
 
 fn drafts() -> List<Text> { files().filter(name => name.ends_with(".part")) }
+
+test "a second Ctrl-C doesn't leave a delivery half done" {
+  with_tool(() => {
+    set_up_three_files()
+    write_file("extra/fresh", "earlier")
+    set_disk_fault(:slow(1s))  // A sync comes just before the rename onto a filled-in name.
+    tool = start_command(three_named_files, piped_input: "mp3".bytes)
+    expect becomes_true(1m, () => read_file("early") == "tagged")
+    expect read_file("extra/fresh") == "earlier"
+    tool.signal(:int)
+    wait(250ms)
+    tool.signal(:int)
+    expect tool.wait_for_exit(1m) == 0 and tool.stdout().contains("delivered extra/fresh")
+    expect destinations.all(file => read_file(file.path) == file.after) and drafts() == []
+  })
+}
 
 // Runs the job, and puts a folder in the place of `blocked` while its first round is running.
 fn run_blocked(job: Str, blocked: Destination) -> CommandResult {
