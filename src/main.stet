@@ -150,7 +150,7 @@ fn carry_out(plan: Plan, disk_limit: Size?, scratch: Path, edit storage: Storage
   } catch e {
     message: Text = match e {
       process.StepFailed(problem) => problem.message
-      process.Interrupted(_) => "interrupted"
+      process.Interrupted(_) | io.Error { reason: :canceled, .. } => "interrupted"
       StorageError(problem) => problem.message
       io.Error(problem) => "{problem}"
     }

@@ -111,6 +111,18 @@ test "a signal stops the commands and removes the drafts" {
   })
 }
 
+test "a signal while the drafts are being synced gets the same message" {
+  with_tool(() => {
+    register_leveling()
+    set_disk_fault(:slow(1m))
+    tool = start_command(leveling, piped_input: "mp3".bytes)
+    wait(90s)
+    tool.signal(:int)
+    expect tool.wait_for_exit(1m) == 130 and tool.stderr() == "readonce: interrupted\n"
+    expect started().has("level") and not files().any(name => name.contains("out"))
+  })
+}
+
 test "a disk that fills up fails the run" {
   with_tool(() => {
     register_leveling()
