@@ -224,6 +224,43 @@ test "a second Ctrl-C doesn't leave a delivery half done" {
   })
 }
 
+type Ticks = Int where 0 <= it <= 100
+
+// The run takes ten times as long as a sync, and `first` is when in it the first press comes. The
+// rest follow up to a second apart.
+test "whenever Ctrl-C is pressed, and however often, the run finishes or cleans up" (
+  first: Ticks,
+  later: List<Ticks>,
+  is_disk_very_slow: Bool,
+) {
+  with_tool(() => {
+    set_up_three_files()
+    write_file("extra/fresh", "earlier")
+    sync_time = if is_disk_very_slow { 1m } else { 1s }
+    set_disk_fault(:slow(sync_time), optional: true)
+    slow_to_stop = Script { steps: [:sleep(sync_time * 2), :stdout("-3")], ignores_signals: true }
+    Exec.register_once("/bin/bash", slow_to_stop, ["peak"])
+
+    tool = start_command(three_named_files, piped_input: "mp3".bytes)
+    wait(100ms + sync_time * first / 10)
+    had_begun = read_file("early") == "tagged"
+    for pause in [0] + later {
+      wait(pause * 10ms)
+      if tool.exit_code() is none { tool.signal(:int) }
+    }
+
+    exit_code = tool.wait_for_exit(1h)
+    expect drafts() == []
+    if exit_code == 0 {
+      expect destinations.all(file => read_file(file.path) == file.after)
+      expect tool.stdout().contains("peak disk use") and tool.stderr() == ""
+    } else {
+      expect exit_code == 130 and not had_begun and tool.stderr() == "readonce: interrupted\n"
+      expect destinations.all(file => read_file(file.path) == "earlier")
+    }
+  })
+}
+
 // Runs the job, and puts a folder in the place of `blocked` while its first round is running.
 fn run_blocked(job: Str, blocked: Destination) -> CommandResult {
   Exec.register_once("/bin/bash", Script { steps: [:stdout("-3"), :sleep(1m)] }, ["peak"])

@@ -1,18 +1,25 @@
 #!/usr/bin/env python3
 """Presses Ctrl-C more than once, with real signals and commands."""
 import os
+import resource
 import signal
 import subprocess
 import tempfile
 import time
 from pathlib import Path
+from signal import SIGHUP, SIGINT, SIGQUIT, SIGTERM, SIGXCPU
 
 
-def start(folder, steps):
+def start(folder, steps, on_interrupt=signal.SIG_DFL):
+    def set_signals():
+        for each in [SIGHUP, SIGQUIT]:
+            signal.signal(each, signal.SIG_DFL)
+        signal.signal(SIGINT, on_interrupt)
+
     return subprocess.Popen(
         [os.environ["PROGRAM"], *steps], cwd=folder, text=True,
         stdin=subprocess.PIPE, stdout=subprocess.PIPE, stderr=subprocess.PIPE,
-        preexec_fn=lambda: signal.signal(signal.SIGINT, signal.SIG_DFL),
+        preexec_fn=set_signals,
     )
 
 
@@ -35,5 +42,29 @@ def stop_slow_step(signals):
             return tool.wait(30), tool.stderr.readlines()[-1:], sorted(os.listdir(folder))
 
 
-ending = stop_slow_step([signal.SIGINT, signal.SIGINT])
-assert ending == (-signal.SIGINT, ["readonce: interrupted\n"], ["began", "stopped"]), ending
+# Whichever signal stops the run, Ctrl-C doesn't cut its cleanup short. It ends by the strongest.
+for signals, strongest in [
+    ([SIGINT, SIGINT], SIGINT),
+    ([SIGTERM, SIGINT], SIGTERM),
+    ([SIGINT, SIGTERM, SIGINT], SIGTERM),
+    ([SIGHUP, SIGINT], SIGINT),
+]:
+    ending = stop_slow_step(signals)
+    assert ending == (-strongest, ["readonce: interrupted\n"], ["began", "stopped"]), (signals, ending)
+
+# These still end it on the spot.
+resource.setrlimit(resource.RLIMIT_CORE, (0, 0))
+for last in [SIGQUIT, SIGXCPU]:
+    code, _, files = stop_slow_step([SIGINT, last])
+    assert code == -last and any(name.endswith(".part") for name in files), (last, code, files)
+
+# A run that's started with SIGINT ignored, as after a script's `&`, takes no notice of it.
+with tempfile.TemporaryDirectory(dir=".") as folder:
+    steps = ["--step", "e", "--reads", "upload", "--deliver", "o", "--run", "touch began; cat"]
+    with start(folder, steps, signal.SIG_IGN) as tool:
+        wait_until(Path(folder, "began").exists)
+        for _ in range(2):
+            tool.send_signal(SIGINT)
+            time.sleep(0.3)
+        tool.communicate("talk", timeout=30)
+        assert tool.returncode == 0 and Path(folder, "o").read_text() == "talk", tool.returncode
