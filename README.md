@@ -43,7 +43,7 @@ peak disk use: 44 bytes
 
 `--upload-size` estimates the upload (100M by default), and `--scratch FOLDER` says where to park ($TMPDIR or /tmp by default). "Peak disk use" counts the parked streams and the files to deliver together.
 
-It exits with 0 once all is delivered, 1 if the run failed, 2 if it refused before reading the upload, and 3 if it couldn't print its report. After SIGINT, SIGTERM or SIGHUP it cleans up, and ends by that signal. NOTES.md has the finer rules.
+It exits with 0 once all is delivered, 1 if the run failed, 2 if it refused before reading the upload, and 3 if it couldn't print its report. After SIGINT, SIGTERM or SIGHUP it cleans up, and ends by that signal, unless the delivery has begun, which then finishes. Any number of Ctrl-Cs do what one does. SIGKILL, SIGQUIT (Ctrl-\\) and SIGXCPU end it on the spot. NOTES.md has the finer rules.
 
 A file to deliver is written as a draft beside its destination, and renamed at the end. If a rename fails, the run stops there, and the message names each file that was delivered and each draft that stays, for you to move by hand:
 
@@ -140,7 +140,7 @@ The numbers are those of the rules in NOTES.md. A step's command is its whole `-
 
 Two gaps are shared by all the rules:
 - That a good job finishes, and that its files are then delivered, is only tested.
-- SIGKILL or a second Ctrl-C ends the program on the spot, with no message. Drafts stay behind, a delivery may be half done, and a step may see its input end early.
+- SIGKILL, SIGQUIT and SIGXCPU end the program on the spot, with no message, and so does SIGTERM or SIGHUP if it's still running a minute later. Drafts stay behind, a delivery may be half done, and a step may see its input end early.
 
 **The job is the one that you described.**
 - Proved: each option goes to the step before it, and no step gets an input, a destination or a `--repeatable` that its options didn't name. The job that runs has the upload and just those steps, each with its own command, destination and mark, and with the streams and measurements that it named. No job runs in which a step has a second `--run`, `--size` or `--deliver`.
@@ -207,3 +207,6 @@ Two gaps are shared by all the rules:
 **15. A forgotten `--needs` is refused.**
 - Proved: a job is refused, before the upload is read, if a line has `$NAME` or `${NAME` for another step's measurement that its step doesn't need. No other variable gets a job refused.
 - Only tested: the message and the exit code.
+
+**16. Ctrl-C leaves no draft unnamed.**
+- Only tested, with any number of presses at random moments on a slow disk, and with real signals: that the run either delivers everything and reports, or removes its drafts and says so.

@@ -20,6 +20,7 @@ import ./report
 import ./room { Ledger, Room }
 import ./runner
 import ./search { Choice }
+import ./stopping
 import ./storage { Storage, StorageError }
 
 // The upload is only read, and a command only started, once the steps are known to have no circle.
@@ -104,9 +105,6 @@ const failed: u8 = 1
 const refused: u8 = 2  // The upload hasn't been read.
 const report_lost: u8 = 3
 
-// How long stopping the commands and removing the drafts may take after a signal.
-const signal_grace = 60s
-
 data Stopped { exit_code: u8, message: Text }
 type Outcome = done(report: Text) | stopped(Stopped)
 
@@ -160,7 +158,7 @@ fn carry_out(plan: Plan, disk_limit: Size?, scratch: Path, edit storage: Storage
 }
 
 fn run(choice: Choice, disk_limit: Size?, scratch: Path) -> u8 {
-  (outcome, signal) = sockets.until_signal([:int, :term, :hup], signal_grace, () => {
+  (outcome, signal) = stopping.until_signal(() => {
     var storage = Storage.new()
     ending = Outcome.done(carry_out(choice.plan, disk_limit, scratch, edit storage)) catch e {
       :stopped(e)
