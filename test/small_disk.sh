@@ -78,3 +78,17 @@ written=$(cat seen* | wc -c)
 [ "$written" -le 10000000 ] || die "the drafts held $written bytes"
 [ "$written" -gt $((10000000 - 20 * 65536)) ] || die "it gave up after $written bytes"
 expect_tidy
+
+# A deleted stream's space is free before the next round starts, however late its file is closed.
+# Here that's very late, since this script keeps it open. The disk's own figures wouldn't do, as
+# other programs share it.
+mkfifo feed
+"$PROGRAM" --measure first --reads upload --run 'wc -c' \
+  --measure second --reads upload --needs first --run 'wc -c' \
+  --measure left --needs second --run "stat -Lc %s /proc/$$/fd/4" < feed > out &
+exec 3> feed
+head -c 10000000 /dev/zero >&3
+exec 4< "$(find /proc/$!/fd -lname "$TMPDIR/*")" 3>&-
+wait $!
+expect_text out 'measured second: 10000000'
+expect_text out 'measured left: 0'
