@@ -150,11 +150,18 @@ pub fn Storage.record_usage(edit self) {
   @peak = Usage { parked: max(@peak.parked, parked), total: max(@peak.total, parked + drafted) }
 }
 
+spec fn was_emptied(file: io.File) -> Bool {
+  any io.File.resize(cut, size) returned _ { identical(cut, file) and size == 0 }
+}
+
 // Deletes the parked streams that no round after `round` reads.
 pub fn Storage.release(edit self, plan: Plan, round: Size) {
   claim every id in 0..plan.last_rounds.size {
     @parked.has(id) == ((old @parked).has(id) and plan.last_rounds[id] > round)
   }
+
+  // A stream that's no longer counted takes no space.
+  claim every id, file in old @parked { @parked.has(id) or was_emptied(file) }
 
   claim every id, file in @parked {
     (old @parked).get(id) is some(earlier) and identical(file, earlier)
