@@ -17,6 +17,7 @@
 14. Naming a file after a measurement never changes the plan.
 15. No job runs whose line has `$NAME` or `${NAME` for another step's measurement that it doesn't need.
 16. However often Ctrl-C is pressed, no draft is left that a message doesn't name.
+17. The disk space that the run's files take never passes `--disk-limit` or the reported peak, apart from the file system's own bookkeeping.
 
 ## Other rules
 - A marked step either runs once, or is repeated: it runs in just the rounds that read it, and is never parked. Each run gets the same measurements and all of its inputs, which are kept until its last run unless they're repeated too.
@@ -45,7 +46,7 @@
 - A failed step, SIGINT, SIGTERM or SIGHUP stops the running commands with SIGTERM, and SIGKILL two seconds later.
 - A signal doesn't stop a delivery that has begun. One that comes afterward, while the report is being printed, ends the program with every file delivered. But once a SIGINT has come during the run, any more are dropped, even then.
 - After SIGINT, the cleanup or the delivery may take as long as it needs. After SIGTERM or SIGHUP it has a minute, and then the signal ends the program on the spot. A signal that was ignored at startup stays ignored.
-- A parked stream is a file with no name, so it doesn't show in the scratch folder and is never left behind. Its space is freed when the round of its last reader ends.
+- A parked stream is a file with no name, so it doesn't show in the scratch folder and is never left behind. Its space is freed when the round of its last reader ends, and before the next begins. If the system refuses that, the run fails.
 - A delivered stream is never parked as well: later rounds read its draft, `FILE.<random>.part`. A run that fails or is interrupted before the renames begin removes its drafts, unless it's killed outright or crashes. A draft's name is 18 bytes longer than FILE, so on most disks a name of over 237 bytes is refused. That's FILE as it was written, with any `{NAME}` still in it, and a filled-in name may be as long as the disk allows.
 - A scratch folder or a destination that can't be written, or two steps with one destination, is refused before the upload is read. A dry run doesn't check these.
 - A filled-in name is only looked at when its file's turn comes. It's a failed rename if it leads to a folder, a pipe or a device, or if another of the run's finished files is there.

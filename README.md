@@ -99,7 +99,9 @@ A name that the system won't take is a failed rename. So is one that comes to th
 readonce: dithered ran again in round 2, and its output differed
 ```
 
-**`--disk-limit SIZE`** limits the peak disk use of the whole job, and doesn't change the plan. The plan gains a line, `estimated peak disk use`, and if that would be over SIZE the job is refused, even in a dry run. If the estimates were too low, the run fails at the write that would pass SIZE. Files that your commands make themselves aren't counted.
+**`--disk-limit SIZE`** limits the peak disk use of the whole job, and doesn't change the plan. The plan gains a line, `estimated peak disk use`, and if that would be over SIZE the job is refused, even in a dry run. If the estimates were too low, the run fails at the write that would pass SIZE. Files that your commands make themselves aren't counted, and nor is the file system's own bookkeeping, such as the rest of a file's last block.
+
+**Some disks free space late by themselves.** A parked stream is cut to nothing before the next round starts, and on ext4 its space is then free. Btrfs, ZFS, a network disk or one with snapshots may keep it for longer, so there the space in use can pass both the limit and the reported peak. Leave room for the deleted streams too.
 
 ## Pipelines
 
@@ -210,3 +212,7 @@ Two gaps are shared by all the rules:
 
 **16. Ctrl-C leaves no draft unnamed.**
 - Only tested, with any number of presses at random moments on a slow disk, and with real signals: that the run either delivers everything and reports, or removes its drafts and says so.
+
+**17. A deleted stream's space is free.**
+- Proved: a parked stream only stops counting, for the limit and for the peak, once the system has cut its file to nothing.
+- Only tested: that the file is empty when the next round starts. That the disk then has the space back is up to the file system, and was measured by hand on ext4.

@@ -75,6 +75,7 @@ claim never uses files except [
   file_details.copy_permissions,
   file_details.set_metadata,
   io.create_new,
+  io.File.resize,
   io.File.write_at,
   io.File.sync,
   io.rename,
@@ -85,6 +86,7 @@ claim never uses files except [
 
 // Only the runner releases parked streams, and they aren't lost by starting a second Storage.
 claim never uses Storage.release except [runner.run]
+claim never uses io.File.resize except [Storage.release]
 claim before Storage.new() { not Storage.new called }
 
 // There's one ledger of disk room, with the host's limit, and only these two functions change it.

@@ -392,6 +392,22 @@ test "a deleted stream gives its room back, and another may outgrow its estimate
   })
 }
 
+test "a run doesn't go on if a parked stream's space can't be freed" {
+  with_tool(() => {
+    register_leveling()
+    tool = start_command(
+      "{leveling} --measure top --reads level --run peak --measure late --needs top --run late",
+      piped_input: "mp3".bytes,
+    )
+    wait(90s)
+    main_host().edit_disk(disk => disk.failing_changes = [0])
+    expect tool.wait_for_exit(5m) == 1 and not started().has("late")
+    expect tool.stderr()
+      == "readonce: can't delete the parked upload: the system reported an error\n"
+    expect read_file("out") is none and drafts() == []
+  })
+}
+
 fn over_limit(stream: Str) -> CommandResult {
   CommandResult {
     exit_code: 1,

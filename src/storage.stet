@@ -156,8 +156,15 @@ spec fn was_emptied(file: io.File) -> Bool {
 
 // Deletes the parked streams that no round after `round` reads.
 pub fn Storage.release(edit self, plan: Plan, round: Size) {
+  claim fails == (io.File.resize failed _)
   claim every id in 0..plan.last_rounds.size {
-    @parked.has(id) == ((old @parked).has(id) and plan.last_rounds[id] > round)
+    @parked.has(id) == ((old @parked).has(id) and (fails or plan.last_rounds[id] > round))
+  }
+
+  claim before io.File.resize(cut, _) {
+    any id, file in old @parked {
+      identical(cut, file) and plan.last_rounds.get(id) is some(last) and last <= round
+    }
   }
 
   // A stream that's no longer counted takes no space.
@@ -171,6 +178,19 @@ pub fn Storage.release(edit self, plan: Plan, round: Size) {
   claim every id, step in plan.job.steps {
     if any later: Size { later > round and plan.has_run(id, later) } {
       every stream in step.reads { @parked.has(stream) == (old @parked).has(stream) }
+    }
+  }
+
+  // A dropped file may be closed on another thread, and would keep its space until then.
+  for id, file in @parked {
+    invariant every each, done in @parked {
+      _rest.has(each)
+        or (plan.last_rounds.get(each) is some(last) and (last > round or was_emptied(done)))
+    }
+
+    if plan.last_rounds[id] > round { continue }
+    file.resize(0) catch e {
+      fail StorageError { message: "can't delete the parked {plan.job.steps[id].name}: {e.reason}" }
     }
   }
 
