@@ -117,3 +117,15 @@ for signal in 15 9; do
   if [ $signal = 9 ]; then rm a.*.part; fi
   expect_tidy
 done
+
+# A step that fails is noticed while its reader is busy, though some of its output is still unread.
+echo talk > upload
+for outro in 'head -c 100K /dev/zero; exit 1' 'timeout --foreground 1 head -c 10M /dev/zero'; do
+  expect_exit 1 --step outro --run "$outro" \
+    --step joined --reads upload --reads outro --deliver episode.txt \
+    --run 'sleep 30; touch ran; cat - /dev/fd/3'
+  expect_text err 'outro exited with 1'
+  [ ! -e ran ] || die "'$outro' failed unnoticed"
+  [ ! -s out ]
+  expect_tidy
+done
