@@ -122,6 +122,10 @@ pub fn Process.start(name: Str, line: Str, input_count: Size, given: [Measuremen
 // Returns once the command has ended. It runs in the background, so if it asks for something at the
 // terminal, the system stops it for good. A deferred child reports no other kind of stop.
 pub fn Process.watch(self) {
+  // It needs nobody to read the command's output to see a failure.
+  claim if succeeds { @has_succeeded() }
+  claim never uses Net
+
   if Exec.wait(@child) is :stopped(_) {
     fail failure(@name, "needs the terminal, which a step can only print to")
   }
