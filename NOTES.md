@@ -43,6 +43,7 @@
 - A measurement is the command's output without the space around it. The step fails if that's empty or isn't text, or if the whole output wouldn't fit in an environment variable (128 KiB).
 - A value that can't go into a file's name fails its step as soon as it's measured, so nothing that needs it starts. The rule is for each value, wherever in the name it stands.
 - In FILE, the innermost braces count, so `{{hash}}` gives the value in braces. There's no way to write a plain `{hash}` in a file's name.
+- When a command fails or is killed, the run begins to stop within a second, whatever its readers are doing. If it leaves something running, as a killed shell does its pipeline, that's just after the second which that is given.
 - A failed step, SIGINT, SIGTERM or SIGHUP stops the running commands with SIGTERM, and SIGKILL two seconds later.
 - A signal doesn't stop a delivery that has begun. One that comes afterward, while the report is being printed, ends the program with every file delivered. But once a SIGINT has come during the run, any more are dropped, even then.
 - After SIGINT, the cleanup or the delivery may take as long as it needs. After SIGTERM or SIGHUP it has a minute, and then the signal ends the program on the spot. A signal that was ignored at startup stays ignored.

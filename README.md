@@ -172,6 +172,8 @@ Two gaps are shared by all the rules:
 
 **6. A failed step delivers nothing.**
 - Proved: no file is renamed until every step's command has exited with 0, and then only a draft, onto its own step's destination. Rule 13 says how much of that is proved for a name with a `{NAME}`. The program has no other way to change or remove an earlier file.
+- Proved: the wait for a command's exit, which reads none of its output, only ends well if the command succeeded.
+- Only tested, on random jobs with real commands: that a failure then stops the run within a second, whatever the step's readers are doing. A command that leaves something running takes just over that.
 - Only tested, with three destinations under disk faults, signals, kills and power cuts: that each has its earlier contents or all of the new, that exit code 0 means all are durable, and that a delivery which fails partway names just the files that it replaced.
 
 **7. The reported peak is real.**

@@ -119,8 +119,8 @@ pub fn Process.start(name: Str, line: Str, input_count: Size, given: [Measuremen
   Process { name, child, output, inputs }
 }
 
-// Returns once the command has ended. It runs in the background, so if it asks for something at the
-// terminal, the system stops it for good. A deferred child reports no other kind of stop.
+// Returns once the command has succeeded. It runs in the background, so if it asks for something at
+// the terminal, the system stops it for good. A deferred child reports no other kind of stop.
 pub fn Process.watch(self) {
   // It needs nobody to read the command's output to see a failure.
   claim if succeeds { @has_succeeded() }
@@ -128,6 +128,20 @@ pub fn Process.watch(self) {
 
   if Exec.wait(@child) is :stopped(_) {
     fail failure(@name, "needs the terminal, which a step can only print to")
+  }
+
+  @wait_for_success()
+}
+
+fn Process.wait_for_success(self) {
+  had_leftovers = exec.wait_and_kill_leftovers(@child) else fail Interrupted {}
+  match exec.wait_for_end(@child) {
+    :exited(0) if had_leftovers => fail failure(@name, "left processes running")
+    :exited(0) => {}
+    :exited(code) => fail failure(@name, describe_exit(code))
+    :killed(signal) => fail failure(@name, "was killed by signal {signal}")
+    :timed_out => fail Interrupted {}
+    :gone => panic("a command isn't reaped while it can be waited for")
   }
 }
 
@@ -160,15 +174,14 @@ pub fn Process.receive(self) -> Arrival {
     :closed => {}
   }
 
-  had_leftovers = exec.wait_and_kill_leftovers(@child) else return :interrupted
-  match exec.wait_for_end(@child) {
-    :exited(0) if had_leftovers => :failed(failure(@name, "left processes running"))
-    :exited(0) => :end
-    :exited(code) => :failed(failure(@name, describe_exit(code)))
-    :killed(signal) => :failed(failure(@name, "was killed by signal {signal}"))
-    :timed_out => :interrupted
-    :gone => panic("nothing is received after a stream's end")
+  @wait_for_success() catch e {
+    return match e {
+      StepFailed(problem) => :failed(problem)
+      Interrupted(_) => :interrupted
+    }
   }
+
+  :end
 }
 
 spec fn received_output() -> [u8] {
