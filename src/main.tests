@@ -318,6 +318,17 @@ test "if any step fails, nothing is delivered, whatever else fails too" {
   })
 }
 
+test "a failure is noticed while a long round is still being started" {
+  with_tool(() => {
+    register("broken", Script { code: 3 })
+    register("slow", Script { steps: [:sleep(1h)] })
+    others = List.filled_by(100, number => "--measure m{number} --run slow").join(" ")
+    expect run_command("--measure first --reads upload --run broken {others}")
+      == CommandResult { exit_code: 1, stderr: "readonce: first exited with 3\n" }
+    expect started().size < 100
+  })
+}
+
 test "a sync that fails after the renames doesn't hide that they happened" {
   with_tool(() => {
     register_leveling()
