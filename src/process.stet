@@ -133,6 +133,11 @@ pub fn Process.watch(self) {
   @wait_for_success()
 }
 
+// Fails if the command has failed already, and doesn't wait for it.
+pub fn Process.check(self) {
+  if Exec.has_ended(@child) { @wait_for_success() }
+}
+
 fn Process.wait_for_success(self) {
   had_leftovers = exec.wait_and_kill_leftovers(@child) else fail Interrupted {}
   match exec.wait_for_end(@child) {

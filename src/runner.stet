@@ -12,6 +12,9 @@ import ./relay { Differed, Outlet, OverLimit, relay }
 import ./room { Room }
 import ./storage { Storage }
 
+// A start takes a millisecond or so, and no command is watched until its whole round has started.
+const starts_between_checks = 64
+
 // Both are by step.
 type Measurements = Map<Size, Measurement>
 type Processes = Map<Size, Process>
@@ -263,6 +266,9 @@ fn start_round(plan: Plan, round: Size, measurements: Measurements, edit process
 
     prove not processes.has(id)
     start_step(plan, id, measurements, edit processes)
+    if (done + 1) % starts_between_checks == 0 {
+      for _, running in processes { running.check() }
+    }
   }
 }
 
