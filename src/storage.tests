@@ -203,3 +203,44 @@ test "a filled-in name replaces a file on a disk whose modes can't be changed" {
   _ = storage.deliver(peak_of("b"))
   expect io.read_text("show/b") == ""
 }
+
+// Returns the mode of the file that's delivered as show/b, or none if it's refused or its rename
+// fails.
+fn delivered_mode(name: Setting) -> Int? {
+  var storage = Storage.new()
+  {
+    _ = prepared(edit storage, name)
+    storage.write(3, "new")
+    _ = storage.deliver(peak_of("b"))
+  } catch _ {
+    return none
+  }
+
+  expect io.read_text("show/b") == "new"
+  mode_of("show/b")
+}
+
+test "a link is replaced just when it leads to a file or to nothing, under either kind of name" {
+  io.save("scratch/private", "earlier")
+  file_details.chmod("scratch/private", 0o600)
+  file_details.make_pipe("scratch/pipe", 0o600)
+  (target, mode): (Path, Int?) = each(
+    ("gone", 0o644),
+    ("2026/episode", 0o644),
+    ("../scratch/gone/deeper/episode", 0o644),
+    ("/gone/episode", 0o644),
+    ("gone/", 0o644),
+    ("gone/../a", 0o644),
+    ("a/episode", 0o644),
+    ("../scratch/private", 0o600),
+    ("../scratch", none),
+    ("../scratch/pipe", none),
+    ("b", none),
+  )
+
+  is_chain = each(false, true)
+  file_details.make_symlink(target, if is_chain { "show/next" } else { "show/b" })
+  if is_chain { file_details.make_symlink("next", "show/b") }
+  expect delivered_mode(each("show/b", `show/{peak}`)) == mode
+  expect io.read_text("scratch/private") == "earlier" and not io.exists("show/gone")
+}
