@@ -52,6 +52,7 @@
 - A scratch folder or a destination that can't be written, or two steps with one destination, is refused before the upload is read. A dry run doesn't check these.
 - A filled-in name is only looked at when its file's turn comes. It's a failed rename if it leads to a folder, a pipe or a device, or if another of the run's finished files is there.
 - If two files of one run come to the same filled-in name, the first is delivered, and the second is a failed rename, whose draft stays.
+- A link whose target doesn't exist is replaced, under a plain name or a filled-in one, and the file has the permissions of any new file.
 - A file that replaces another takes its permissions. Under a filled-in name it takes them just before the rename, and doesn't take extended attributes. Until then its draft has those of any new file.
 - Delivery renames the drafts one by one, replacing any file or symbolic link of that name. It stops at the first that fails, and that draft and the rest stay. Either way it then syncs all of their folders. If a sync fails, the message names the first that did, and every file that was replaced, and a power cut may still undo those or lose a draft.
 - A draft that something else has removed is named as missing, and not as kept.

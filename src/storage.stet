@@ -77,13 +77,23 @@ pub fn Storage.prepare(edit self, plan: Plan, scratch: Path) {
     destination = step.destination else continue
     written = destination.written
     path: Path = "{written}.{suffix}.part"
-    replacing = if destination.blanks.is_empty() { some(written) } else { none }
+    may_replace_a_file = destination.blanks.is_empty() and not is_dangling_link(written)
+    replacing = if may_replace_a_file { some(written) } else { none }
     file = io.create_new(path, replacing) catch e {
       reason = if e.reason is :exists { "another step delivers it too" } else { "{e.reason}" }
       fail StorageError { message: "can't deliver {written.display()}: {reason}" }
     }
 
     @drafts[id] = Draft { file, path, destination }
+  }
+}
+
+// Such a link has no permissions to pass on. If it can't be looked at, `io.create_new` says why.
+fn is_dangling_link(path: Path) -> Bool {
+  {
+    io.stat_no_follow(path)?.kind is some(:link) and io.stat(path.any_links()) is none
+  } catch _ {
+    false
   }
 }
 
