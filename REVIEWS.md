@@ -1,5 +1,7 @@
 # Reviews
 
+Of the bugs below, only the first review's third, on private-use characters, is still open.
+
 ## 2027-01-08, of 4f849fc
 
 ### What was tried
