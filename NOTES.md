@@ -43,10 +43,10 @@
 - A measurement is the command's output without the space around it. The step fails if that's empty or isn't text, or if the whole output wouldn't fit in an environment variable (128 KiB).
 - A value that can't go into a file's name fails its step as soon as it's measured, so nothing that needs it starts. The rule is for each value, wherever in the name it stands.
 - In FILE, the innermost braces count, so `{{hash}}` gives the value in braces. There's no way to write a plain `{hash}` in a file's name.
-- When a command fails or is killed, the run begins to stop within a second, whatever its readers are doing. If it leaves something running, as a killed shell does its pipeline, that's just after the second which that is given.
+- When a command fails or is killed, the run begins to stop within a second, whatever its readers are doing. But what it leaves running, as a killed shell leaves its pipeline, first gets its second to exit, so the stop then comes just after that.
 - A failed step, SIGINT, SIGTERM or SIGHUP stops the running commands with SIGTERM, and SIGKILL two seconds later.
 - A signal doesn't stop a delivery that has begun. One that comes afterward, while the report is being printed, ends the program with every file delivered. But once a SIGINT has come during the run, any more are dropped, even then.
-- After SIGINT, the cleanup or the delivery may take as long as it needs. After SIGTERM or SIGHUP it has a minute, and then the signal ends the program on the spot. A signal that was ignored at startup stays ignored.
+- After SIGINT, a delivery may take as long as it needs. SIGTERM and SIGHUP leave a minute, and then end the program on the spot, even in a delivery. A signal that was ignored at startup stays ignored.
 - A parked stream is a file with no name, so it doesn't show in the scratch folder and is never left behind. Its space is freed when the round of its last reader ends, and before the next begins. If the system refuses that, the run fails.
 - A delivered stream is never parked as well: later rounds read its draft, `FILE.<random>.part`. A run that fails or is interrupted before the renames begin removes its drafts, unless it's killed outright or crashes. A draft's name is 18 bytes longer than FILE, so on most disks a name of over 237 bytes is refused. That's FILE as it was written, with any `{NAME}` still in it, and a filled-in name may be as long as the disk allows.
 - A scratch folder or a destination that can't be written, or two steps with one destination, is refused before the upload is read. A dry run doesn't check these.
