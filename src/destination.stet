@@ -1,7 +1,7 @@
 // The FILE of `--deliver`. After its last slash, each `{NAME}` is a blank for a measurement's
 // value.
 import system
-import ./job
+import ./names { is_name }
 import ./process { Measurement }
 
 // `before` is the plain text between this blank and the one before it.
@@ -26,7 +26,7 @@ pub fn Destination.new(file: Setting) -> Destination {
   for at, piece in (after_slash else whole).split('{').list() {
     if at == 0 {
       plain.add(piece)
-    } else if piece.cut('}') is (measure, some(rest)) and job.is_name(measure) {
+    } else if piece.cut('}') is (measure, some(rest)) and is_name(measure) {
       blanks.push(Blank { before: plain, measure })
       plain = rest
     } else {

@@ -2,6 +2,7 @@
 part job_rules
 
 import ./destination { Blank, Destination }
+import ./names { is_name }
 import ./order
 
 pub const upload_name = "upload"
@@ -163,11 +164,6 @@ fn upload_step(size: Size) -> Step {
     destination: none,
     is_repeatable: false,
   }
-}
-
-// A measurement's name becomes an environment variable. In lower case, it can't be PATH or IFS.
-pub fn is_name(name: Str) -> Bool {
-  name.get(0) is some('a'..='z') and name.bytes.all(byte => byte is 'a'..='z' | '0'..='9' | '_')
 }
 
 fn check_alone(declaration: Declaration) {

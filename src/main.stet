@@ -107,8 +107,8 @@ const failed: u8 = 1
 const refused: u8 = 2  // The upload hasn't been read.
 const report_lost: u8 = 3
 
-data Stopped { exit_code: u8, message: Text }
-type Outcome = done(report: Text) | stopped(Stopped)
+data RunFailure { exit_code: u8, message: Text }
+type Outcome = done(report: Text) | failed(RunFailure)
 
 fn complain(exit_code: u8, message: Str) -> u8 {
   io.report(exit_code, "readonce: {system.unquoted_line(message)}")
@@ -120,10 +120,10 @@ fn print(text: Str) -> u8 {
 }
 
 // Returns the report, or fails with an exit code and the reason.
-fn carry_out(plan: Plan, disk_limit: Size?, scratch: Path, edit storage: Storage) -> Text {
+fn run_and_deliver(plan: Plan, disk_limit: Size?, scratch: Path, edit storage: Storage) -> Text {
   proved require storage.has_no_files()
 
-  claim if fails Stopped(stopped) and stopped.exit_code == refused { Stdin.read never called }
+  claim if fails RunFailure(failure) and failure.exit_code == refused { Stdin.read never called }
 
   // The peak in the report is the one that the run recorded.
   claim before report.describe_run(_, _, peak) {
@@ -135,7 +135,10 @@ fn carry_out(plan: Plan, disk_limit: Size?, scratch: Path, edit storage: Storage
     any runner.run(_, _) returned taken { identical(given, destination.values_of(taken)) }
   }
 
-  storage.prepare(plan, scratch) catch e { fail Stopped { exit_code: refused, message: e.message } }
+  storage.prepare(plan, scratch) catch e {
+    fail RunFailure { exit_code: refused, message: e.message }
+  }
+
   {
     measurements = with Room = Ledger.new(disk_limit), Checksums = FirstRuns.new() {
       runner.run(plan, edit storage)
@@ -155,30 +158,30 @@ fn carry_out(plan: Plan, disk_limit: Size?, scratch: Path, edit storage: Storage
       io.Error(problem) => "{problem}"
     }
 
-    fail Stopped { exit_code: failed, message }
+    fail RunFailure { exit_code: failed, message }
   }
 }
 
 fn run(choice: Choice, disk_limit: Size?, scratch: Path) -> u8 {
   (outcome, signal) = stopping.until_signal(() => {
     var storage = Storage.new()
-    ending = Outcome.done(carry_out(choice.plan, disk_limit, scratch, edit storage)) catch e {
-      :stopped(e)
+    ending = Outcome.done(run_and_deliver(choice.plan, disk_limit, scratch, edit storage)) catch e {
+      :failed(e)
     }
 
     storage.discard()
 
     // The message may say where finished files are, so it's printed while signals are still caught.
-    if ending is :stopped(stopped) { _ = complain(stopped.exit_code, stopped.message) }
+    if ending is :failed(failure) { _ = complain(failure.exit_code, failure.message) }
     ending
   })
 
   // A signal that came too late to stop the delivery doesn't make the run look failed.
   match outcome {
     :done(text) => print(report.describe_plan(choice, disk_limit) + text)
-    :stopped(stopped) => {
+    :failed(failure) => {
       if signal is some(received) { Signals.exit_with_signal(received) }
-      stopped.exit_code
+      failure.exit_code
     }
   }
 }
