@@ -1,57 +1,62 @@
 // A plan gives each step a round. The steps of one round run at the same time, joined by pipes, and
 // a stream that's read in a later round is kept on disk until then, unless its step is repeated
 // there. Rounds are numbered from 0.
+//
+// These lists each have an item for each step:
+// - `first_runs` has the round in which it first runs. Such a list is also called a schedule.
+// - `reruns` has the rounds in which it runs again, if it's repeated.
+// - `last_runs` has the round in which it last runs, which is its first unless it's repeated.
+// - `last_uses` has the last round that makes or reads its stream.
 import ./job { Job, Step }
 
-// Each list has an item for each step. `rounds` is the round of its first run, and `reruns` those
-// of any others. `last_rounds` is the last round that makes or reads the step's stream.
 pub type Plan {
   pub readonly job: Job,
-  pub readonly rounds: List<Size>,
+  pub readonly first_runs: List<Size>,
   pub readonly reruns: List<List<Size>>,
-  pub readonly last_rounds: List<Size>,
+  pub readonly last_uses: List<Size>,
 }
-  claim is_schedule(@job.steps, @rounds)
-  claim follow_readers(@job.steps, @rounds, @reruns)
-  claim outlasts_readers(@job.steps, @rounds, @reruns, @last_rounds)
-  claim ends_with_readers(@job.steps, @rounds, @reruns, @last_rounds)
+  claim is_schedule(@job.steps, @first_runs)
+  claim follow_readers(@job.steps, @first_runs, @reruns)
+  claim outlasts_readers(@job.steps, @first_runs, @reruns, @last_uses)
+  claim ends_with_readers(@job.steps, @first_runs, @reruns, @last_uses)
 
 // No step runs before the streams that it reads, and each runs after the measurements it needs.
-pub spec fn is_schedule(steps: [Step], rounds: [Size]) -> Bool {
-  rounds.size == steps.size and every id, step in steps { is_ready(step, rounds, rounds[id]) }
+pub spec fn is_schedule(steps: [Step], first_runs: [Size]) -> Bool {
+  first_runs.size == steps.size
+    and every id, step in steps { is_ready(step, first_runs, first_runs[id]) }
 }
 
-pub spec fn is_ready(step: Step, rounds: [Size], round: Int) -> Bool {
-  every stream in step.reads { stream < rounds.size and rounds[stream] <= round }
-    and every measure in step.needs { measure < rounds.size and rounds[measure] < round }
+pub spec fn is_ready(step: Step, first_runs: [Size], round: Int) -> Bool {
+  every stream in step.reads { stream < first_runs.size and first_runs[stream] <= round }
+    and every measure in step.needs { measure < first_runs.size and first_runs[measure] < round }
 }
 
-spec fn has_run(rounds: [Size], reruns: [List<Size>], id: Int, round: Size) -> Bool {
-  rounds.get(id) == round or (reruns.get(id) is some(later) and later.has(round))
+spec fn has_run(first_runs: [Size], reruns: [List<Size>], id: Int, round: Size) -> Bool {
+  first_runs.get(id) == round or (reruns.get(id) is some(later) and later.has(round))
 }
 
 spec fn is_read_in(
   steps: [Step],
-  rounds: [Size],
+  first_runs: [Size],
   reruns: [List<Size>],
   stream: Size,
   round: Size,
 ) -> Bool {
   any id, step in steps {
-    step.reads.has(stream) and has_run(rounds, reruns, id, round)
+    step.reads.has(stream) and has_run(first_runs, reruns, id, round)
   }
 }
 
 // Whether each step runs once, or may be repeated and runs just when it's read.
-spec fn follow_readers(steps: [Step], rounds: [Size], reruns: [List<Size>]) -> Bool {
-  rounds.size == steps.size and reruns.size == steps.size and every id, step in steps {
+spec fn follow_readers(steps: [Step], first_runs: [Size], reruns: [List<Size>]) -> Bool {
+  first_runs.size == steps.size and reruns.size == steps.size and every id, step in steps {
     if not reruns[id].is_empty() {
       step.is_repeatable
         and step.output is :stream
         and step.destination is none
-        and every round in reruns[id] { round > rounds[id] }
+        and every round in reruns[id] { round > first_runs[id] }
         and every round: Size {
-          has_run(rounds, reruns, id, round) == is_read_in(steps, rounds, reruns, id, round)
+          has_run(first_runs, reruns, id, round) == is_read_in(steps, first_runs, reruns, id, round)
         }
     }
   }
@@ -59,96 +64,96 @@ spec fn follow_readers(steps: [Step], rounds: [Size], reruns: [List<Size>]) -> B
 
 spec fn outlasts_readers(
   steps: [Step],
-  rounds: [Size],
+  first_runs: [Size],
   reruns: [List<Size>],
-  last_rounds: [Size],
+  last_uses: [Size],
 ) -> Bool {
-  last_rounds.size == steps.size and every stream, last in last_rounds {
+  last_uses.size == steps.size and every stream, last in last_uses {
     every round: Size {
-      if is_read_in(steps, rounds, reruns, stream, round) { round <= last }
+      if is_read_in(steps, first_runs, reruns, stream, round) { round <= last }
     }
   }
 }
 
 spec fn ends_with_readers(
   steps: [Step],
-  rounds: [Size],
+  first_runs: [Size],
   reruns: [List<Size>],
-  last_rounds: [Size],
+  last_uses: [Size],
 ) -> Bool {
-  every stream, last in last_rounds {
-    rounds.get(stream) == last or is_read_in(steps, rounds, reruns, stream, last)
+  every stream, last in last_uses {
+    first_runs.get(stream) == last or is_read_in(steps, first_runs, reruns, stream, last)
   }
 }
 
-pub spec fn is_no_later(rounds: [Size], limits: [Size]) -> Bool {
-  rounds.size <= limits.size and every id, round in rounds { round <= limits[id] }
+pub spec fn is_no_later(first_runs: [Size], limits: [Size]) -> Bool {
+  first_runs.size <= limits.size and every id, round in first_runs { round <= limits[id] }
 }
 
 // `not_before` holds the first steps back, as for `schedule`, and `repeated` lists the steps to
 // repeat where that's allowed. Any lists give a valid plan.
 pub fn Plan.new(take job: Job, not_before: [Size] = [], repeated: [Size] = []) -> Plan {
-  rounds = schedule(job, not_before)
-  reruns = find_reruns(job, rounds, repeated)
-  last_rounds = find_last_rounds(job, last_runs(rounds, reruns))
-  Plan { job, rounds, reruns, last_rounds }
+  first_runs = schedule(job, not_before)
+  reruns = find_reruns(job, first_runs, repeated)
+  last_uses = find_last_uses(job, find_last_runs(first_runs, reruns))
+  Plan { job, first_runs, reruns, last_uses }
 }
 
 // A step that nothing reads in its own round isn't repeated, since that run would be for nothing.
-fn find_reruns(job: Job, rounds: [Size], repeated: [Size]) -> List<List<Size>> {
-  proved require is_schedule(job.steps, rounds)
-  claim follow_readers(job.steps, rounds, result)
+fn find_reruns(job: Job, first_runs: [Size], repeated: [Size]) -> List<List<Size>> {
+  proved require is_schedule(job.steps, first_runs)
+  claim follow_readers(job.steps, first_runs, result)
 
-  var reruns = List.filled(rounds.size, List<Size>())
+  var reruns = List.filled(first_runs.size, List<Size>())
   for id, step in reverse job.steps {
-    invariant follow_readers(job.steps, rounds, reruns)
+    invariant follow_readers(job.steps, first_runs, reruns)
     invariant every earlier in 0..id { reruns[earlier].is_empty() }
 
     if not (step.can_repeat() and repeated.has(id)) { continue }
-    read_in = rounds_reading(job, rounds, reruns, id)
-    if read_in.has(rounds[id]) {
+    read_in = rounds_reading(job, first_runs, reruns, id)
+    if read_in.has(first_runs[id]) {
       spec before = reruns
-      reruns[id] = read_in.filter(round => round != rounds[id])
+      reruns[id] = read_in.filter(round => round != first_runs[id])
       prove every stream in id..job.steps.size {
         every round: Size {
-          is_read_in(job.steps, rounds, reruns, stream, round)
-            == is_read_in(job.steps, rounds, before, stream, round)
+          is_read_in(job.steps, first_runs, reruns, stream, round)
+            == is_read_in(job.steps, first_runs, before, stream, round)
         }
       }
 
-      prove every round: Size { has_run(rounds, reruns, id, round) == read_in.has(round) }
-      prove every round in read_in { round >= rounds[id] }
+      prove every round: Size { has_run(first_runs, reruns, id, round) == read_in.has(round) }
+      prove every round in read_in { round >= first_runs[id] }
     }
   }
 
   reruns
 }
 
-fn rounds_reading(job: Job, rounds: [Size], reruns: [List<Size>], stream: Size) -> List<Size> {
+fn rounds_reading(job: Job, first_runs: [Size], reruns: [List<Size>], stream: Size) -> List<Size> {
   claim every round: Size {
-    result.has(round) == is_read_in(job.steps, rounds, reruns, stream, round)
+    result.has(round) == is_read_in(job.steps, first_runs, reruns, stream, round)
   }
 
   var found = List<Size>()
   for id, step in job.steps {
     invariant every round: Size {
-      found.has(round) == is_read_in(job.steps[..id], rounds, reruns, stream, round)
+      found.has(round) == is_read_in(job.steps[..id], first_runs, reruns, stream, round)
     }
 
-    if step.reads.has(stream) { found += [rounds[id]] + reruns[id] }
+    if step.reads.has(stream) { found += [first_runs[id]] + reruns[id] }
   }
 
   Set.of(found).keys()
 }
 
-fn last_runs(rounds: [Size], reruns: [List<Size>]) -> List<Size> {
-  claim result.size == rounds.size and every id, last in result {
-    has_run(rounds, reruns, id, last) and every round: Size {
-      if has_run(rounds, reruns, id, round) { round <= last }
+fn find_last_runs(first_runs: [Size], reruns: [List<Size>]) -> List<Size> {
+  claim result.size == first_runs.size and every id, last in result {
+    has_run(first_runs, reruns, id, last) and every round: Size {
+      if has_run(first_runs, reruns, id, round) { round <= last }
     }
   }
 
-  List.filled_by(rounds.size, id => max(rounds[id], reruns[id].max() else 0))
+  List.filled_by(first_runs.size, id => max(first_runs[id], reruns[id].max() else 0))
 }
 
 // Gives each step the first round in which it can run, or its round in `not_before` if it has a
@@ -161,76 +166,75 @@ pub fn schedule(job: Job, not_before: [Size] = []) -> List<Size> {
     }
   }
 
-  var rounds = List<Size>()
+  var first_runs = List<Size>()
   for id, step in job.steps {
-    rounds.push(max(first_round(step, rounds), not_before.get(id) else 0))
+    first_runs.push(max(earliest_round(step, first_runs), not_before.get(id) else 0))
   }
 
-  rounds
+  first_runs
 }
 
-fn first_round(step: Step, rounds: [Size]) -> Size {
-  claim is_ready(step, rounds, result)
+fn earliest_round(step: Step, first_runs: [Size]) -> Size {
+  claim is_ready(step, first_runs, result)
   claim every other: Size {
-    if is_ready(step, rounds, other) { result <= other }
+    if is_ready(step, first_runs, other) { result <= other }
   }
 
   var round: Size = 0
-  for stream in step.reads { round = max(round, rounds[stream]) }
-  for measure in step.needs { round = max(round, rounds[measure] + 1) }
+  for stream in step.reads { round = max(round, first_runs[stream]) }
+  for measure in step.needs { round = max(round, first_runs[measure] + 1) }
   round
 }
 
-// `rounds` has each step's last run.
-pub fn find_last_rounds(job: Job, rounds: [Size]) -> List<Size> {
-  require rounds.size == job.steps.size
-  claim result.size == rounds.size and every id, step in job.steps {
-    every stream in step.reads { rounds[id] <= result[stream] }
+pub fn find_last_uses(job: Job, last_runs: [Size]) -> List<Size> {
+  require last_runs.size == job.steps.size
+  claim result.size == last_runs.size and every id, step in job.steps {
+    every stream in step.reads { last_runs[id] <= result[stream] }
   }
 
   claim every stream, last in result {
-    last == rounds[stream]
-      or any id, step in job.steps { rounds[id] == last and step.reads.has(stream) }
+    last == last_runs[stream]
+      or any id, step in job.steps { last_runs[id] == last and step.reads.has(stream) }
   }
 
-  var last_rounds = copy rounds
+  var last_uses = copy last_runs
   for id, step in job.steps {
-    for stream in step.reads { last_rounds[stream] = max(last_rounds[stream], rounds[id]) }
+    for stream in step.reads { last_uses[stream] = max(last_uses[stream], last_runs[id]) }
   }
 
-  last_rounds
+  last_uses
 }
 
 pub fn Plan.round_count(self) -> Size {
-  claim every round in @rounds { round < result }
+  claim every round in @first_runs { round < result }
 
-  (@rounds.max() else return 0) + 1
+  (@first_runs.max() else return 0) + 1
 }
 
 pub fn Plan.is_repeated(self, id: Size) -> Bool { not @reruns[id].is_empty() }
 
 pub spec fn Plan.has_run(self, id: Int, round: Size) -> Bool {
-  has_run(@rounds, @reruns, id, round)
+  has_run(@first_runs, @reruns, id, round)
 }
 
 pub fn Plan.runs_in(self, id: Size, round: Size) -> Bool {
   claim result == @has_run(id, round)
 
-  @rounds[id] == round or @reruns[id].has(round)
+  @first_runs[id] == round or @reruns[id].has(round)
 }
 
 pub fn Plan.steps_in(self, round: Size) -> List<Size> {
-  claim every id in result { id < @rounds.size and @has_run(id, round) }
+  claim every id in result { id < @first_runs.size and @has_run(id, round) }
   claim every j, id in result {
     every i in 0..j { result[i] < id }
   }
 
-  claim every id in 0..@rounds.size {
+  claim every id in 0..@first_runs.size {
     if @has_run(id, round) { result.has(id) }
   }
 
   var ids = List<Size>()
-  for id in 0..@rounds.size {
+  for id in 0..@first_runs.size {
     if @runs_in(id, round) { ids.push(id) }
   }
 
@@ -238,15 +242,15 @@ pub fn Plan.steps_in(self, round: Size) -> List<Size> {
 }
 
 // A stream that's delivered is on disk anyway, so later rounds read it from that file.
-pub fn needs_parking(step: Step, round: Size, last_round: Size) -> Bool {
-  round < last_round and step.destination is none
+pub fn needs_parking(step: Step, last_run: Size, last_use: Size) -> Bool {
+  last_run < last_use and step.destination is none
 }
 
 // Whether some run reads the stream in a round after its own, and which doesn't make it again.
 pub spec fn Plan.is_read_later(self, stream: Size) -> Bool {
-  stream < @rounds.size and any round: Size {
-    round > @rounds[stream]
-      and is_read_in(@job.steps, @rounds, @reruns, stream, round)
+  stream < @first_runs.size and any round: Size {
+    round > @first_runs[stream]
+      and is_read_in(@job.steps, @first_runs, @reruns, stream, round)
       and not @has_run(stream, round)
   }
 }
@@ -254,19 +258,19 @@ pub spec fn Plan.is_read_later(self, stream: Size) -> Bool {
 pub fn Plan.is_parked(self, id: Size) -> Bool {
   claim result == (@is_read_later(id) and @job.steps[id].destination is none)
 
-  not @is_repeated(id) and needs_parking(@job.steps[id], @rounds[id], @last_rounds[id])
+  not @is_repeated(id) and needs_parking(@job.steps[id], @first_runs[id], @last_uses[id])
 }
 
 // Estimated bytes: the most that are parked at once, and all that are ever parked.
 pub data Parking { peak: Int, total: Int }
 
-// A parked stream takes up room from its round in `rounds` to the end of its last one.
-pub fn estimate_parking(job: Job, rounds: [Size], last_rounds: [Size]) -> Parking {
-  var changes = List.filled((last_rounds.max() else 0) + 2, 0), total = 0
+// A parked stream takes up room from its step's last run to the end of its last use.
+pub fn estimate_parking(job: Job, last_runs: [Size], last_uses: [Size]) -> Parking {
+  var changes = List.filled((last_uses.max() else 0) + 2, 0), total = 0
   for id, step in job.steps {
-    if not needs_parking(step, rounds[id], last_rounds[id]) { continue }
-    changes[rounds[id]] += step.size
-    changes[last_rounds[id] + 1] -= step.size
+    if not needs_parking(step, last_runs[id], last_uses[id]) { continue }
+    changes[last_runs[id]] += step.size
+    changes[last_uses[id] + 1] -= step.size
     total += step.size
   }
 
@@ -281,7 +285,7 @@ pub fn estimate_parking(job: Job, rounds: [Size], last_rounds: [Size]) -> Parkin
 
 // Nothing reads a repeated step after its last run, so it counts for nothing.
 pub fn Plan.parking(self) -> Parking {
-  estimate_parking(@job, last_runs(@rounds, @reruns), @last_rounds)
+  estimate_parking(@job, find_last_runs(@first_runs, @reruns), @last_uses)
 }
 
 // The estimated bytes in parked streams and drafts together, in the fullest round.
@@ -289,9 +293,9 @@ pub fn Plan.disk_use(self) -> Int {
   var held = List.filled(@round_count(), 0)
   for id, step in @job.steps {
     if step.destination is not none {
-      for round in @rounds[id]..held.size { held[round] += step.size }
+      for round in @first_runs[id]..held.size { held[round] += step.size }
     } else if @is_parked(id) {
-      for round in @rounds[id]..=@last_rounds[id] { held[round] += step.size }
+      for round in @first_runs[id]..=@last_uses[id] { held[round] += step.size }
     }
   }
 

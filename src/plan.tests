@@ -31,7 +31,7 @@ fn leveling() -> Job {
 
 test "a step waits a round for its measurement, along with those that read it" {
   plan = Plan.new(leveling())
-  expect plan.rounds == [0, 0, 0, 1, 1] and plan.parked_names() == ["pcm"]
+  expect plan.first_runs == [0, 0, 0, 1, 1] and plan.parked_names() == ["pcm"]
   expect plan.parking().peak == 600
 }
 
@@ -87,13 +87,13 @@ test "a repeated chain runs in just the rounds that read it, and only its input 
   plan = Plan.new(cleaning(), repeated: [1, 2])
   expect plan.steps_in(0) == [0, 1, 2, 3] and plan.steps_in(1) == [4]
   expect plan.steps_in(2) == [1, 2, 5]
-  expect plan.parked_names() == ["upload"] and plan.last_rounds[0] == 2
+  expect plan.parked_names() == ["upload"] and plan.last_uses[0] == 2
   expect plan.parking() == Parking { peak: 50, total: 50 } and plan.disk_use() == 650
 }
 
 test "a marked step that runs once is parked until the last run of its reader" {
   plan = Plan.new(cleaning(), repeated: [2])
-  expect plan.parked_names() == ["pcm"] and plan.last_rounds[1] == 2
+  expect plan.parked_names() == ["pcm"] and plan.last_uses[1] == 2
 }
 
 test "a step isn't repeated if it's unmarked or delivered, or its first run would go unread" {

@@ -82,8 +82,8 @@ fn blank_sketch(start: Plan) -> Sketch {
   nothing = Tally { held: List.filled(start.round_count(), 0) }
   Sketch {
     earliest: plan.schedule(start.job),
-    latest: latest_rounds(start.job, List.filled(start.rounds.size, start.round_count() - 1)),
-    read_in: List.filled(start.rounds.size, List<Size>()),
+    latest: latest_rounds(start.job, List.filled(start.first_runs.size, start.round_count() - 1)),
+    read_in: List.filled(start.first_runs.size, List<Size>()),
     spent: nothing,
     floor: nothing,
   }

@@ -12,7 +12,7 @@ pub fn describe_plan(choice: Choice, disk_limit: Size?) -> Text {
     text.add("round {round + 1}: {ids.map(id => plan.job.steps[id].name).join(" ")}\n")
     for id in ids.filter(each => plan.is_parked(each)) {
       step = plan.job.steps[id]
-      until = plan.last_rounds[id] + 1
+      until = plan.last_uses[id] + 1
       text.add("  parks {step.name} until round {until} ends: about {short_size(step.size)}\n")
     }
   }

@@ -30,7 +30,7 @@ pub fn run(plan: Plan, edit storage: Storage) -> List<Measurement> {
   }
 
   claim if succeeds {
-    every each in plan.rounds { each < run_round.calls.size }
+    every each in plan.first_runs { each < run_round.calls.size }
   }
 
   // Whenever a command starts, it's a step's, and is given the measurements that the step needs.
@@ -55,7 +55,7 @@ pub fn run(plan: Plan, edit storage: Storage) -> List<Measurement> {
   // By then, each step of that round and of those before it has finished.
   claim before Storage.release(_, given, released) {
     identical(given, plan) and every id, step in plan.job.steps {
-      if plan.rounds[id] <= released { has_finished(step) }
+      if plan.first_runs[id] <= released { has_finished(step) }
     }
   }
 
@@ -81,11 +81,11 @@ pub fn run(plan: Plan, edit storage: Storage) -> List<Measurement> {
     invariant has_earlier(plan, round, measurements)
     invariant have_all_runs_succeeded()
     invariant every id, step in plan.job.steps {
-      plan.rounds[id] < round or not was_started(step.name)
+      plan.first_runs[id] < round or not was_started(step.name)
     }
 
     invariant every id, step in plan.job.steps {
-      if plan.rounds[id] < round { has_finished(step) }
+      if plan.first_runs[id] < round { has_finished(step) }
     }
 
     invariant every id, taken in measurements {
@@ -294,7 +294,7 @@ fn flows_in(plan: Plan, round: Size, processes: Processes) -> List<Flow> {
   }
 
   claim every flow in result {
-    flow.stream < plan.rounds.size and plan.rounds[flow.stream] <= round
+    flow.stream < plan.first_runs.size and plan.first_runs[flow.stream] <= round
   }
 
   claim every j, flow in result {
@@ -360,7 +360,7 @@ fn carry(plan: Plan, round: Size, flow: Flow, processes: Processes, storage: Sto
           and file is none
           and storage.file(flow.stream) is some(own)
           and identical(kept, own)
-        :upload => plan.rounds[flow.stream] == round
+        :upload => plan.first_runs[flow.stream] == round
           and maker.source is :upload
           and identical(file, storage.file(flow.stream))
         :command(writer) => plan.has_run(flow.stream, round)

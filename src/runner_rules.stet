@@ -115,7 +115,7 @@ spec fn are_those_started(plan: Plan, processes: Processes) -> Bool {
 // Whether every measurement of the rounds before `round` has been taken.
 spec fn has_earlier(plan: Plan, round: Int, measurements: Measurements) -> Bool {
   every id, step in plan.job.steps {
-    if step.output is :measurement and plan.rounds[id] < round { measurements.has(id) }
+    if step.output is :measurement and plan.first_runs[id] < round { measurements.has(id) }
   }
 }
 
@@ -135,10 +135,10 @@ spec fn are_sorted_by_round(
   replayed: [Flow],
 ) -> Bool {
   every stream, flow in live {
-    flow.stream == stream and stream < plan.rounds.size and plan.has_run(stream, round)
+    flow.stream == stream and stream < plan.first_runs.size and plan.has_run(stream, round)
   }
     and every flow in replayed {
-      plan.rounds.get(flow.stream) is some(made)
+      plan.first_runs.get(flow.stream) is some(made)
         and made < round
         and not plan.has_run(flow.stream, round)
     }

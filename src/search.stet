@@ -86,59 +86,59 @@ type Search {
 // A round for one step, and the least that any plan with it can cost.
 data Branch { round: Size, bound: Cost }
 
-// In `rounds`, the first `settled` steps are decided, and the rest are as early as they can be.
-fn Search.explore(edit self, rounds: [Size], settled: Size) {
-  proved require is_no_later(rounds, @latest)
+// In `first_runs`, the first `settled` steps are decided, and the rest are as early as they can be.
+fn Search.explore(edit self, first_runs: [Size], settled: Size) {
+  proved require is_no_later(first_runs, @latest)
   claim identical(@job, old @job) and @latest == old @latest
 
-  cost = least_cost(@job, rounds, rounds)
+  cost = least_cost(@job, first_runs, first_runs)
   if cost < @best_cost {
-    @best = rounds
+    @best = first_runs
     @best_cost = cost
   }
 
-  id = @next_choice(rounds, settled) else return
+  id = @next_choice(first_runs, settled) else return
   var branches = List<Branch>()
-  for round in rounds[id]..=@latest[id] {
+  for round in first_runs[id]..=@latest[id] {
     invariant every branch in branches { branch.round <= @latest[id] }
 
     if not @effort.spend() { return }
-    held = @hold_back(rounds, id, round)
+    held = @hold_back(first_runs, id, round)
     branches.push(Branch { round, bound: least_cost(@job, held, held[..=id] + @latest[id + 1..]) })
   }
 
   // The most promising go first, so that a good plan is found early and rules out the others.
   for branch in branches.sorted_by(each => each.bound) {
     if branch.bound >= @best_cost or not @effort.spend() { return }
-    @explore(@hold_back(rounds, id, branch.round), id + 1)
+    @explore(@hold_back(first_runs, id, branch.round), id + 1)
   }
 }
 
-fn Search.next_choice(self, rounds: [Size], settled: Size) -> Size? {
-  for id in settled..rounds.size {
-    if @may_wait[id] and rounds[id] < @latest[id] { return id }
+fn Search.next_choice(self, first_runs: [Size], settled: Size) -> Size? {
+  for id in settled..first_runs.size {
+    if @may_wait[id] and first_runs[id] < @latest[id] { return id }
   }
 
   none
 }
 
-fn Search.hold_back(self, rounds: [Size], id: Size, round: Size) -> List<Size> {
-  claim if is_no_later(rounds, @latest) and id < @latest.size and round <= @latest[id] {
+fn Search.hold_back(self, first_runs: [Size], id: Size, round: Size) -> List<Size> {
+  claim if is_no_later(first_runs, @latest) and id < @latest.size and round <= @latest[id] {
     is_no_later(result, @latest)
   }
 
-  plan.schedule(@job, not_before: rounds[..id] + [round])
+  plan.schedule(@job, not_before: first_runs[..id] + [round])
 }
 
 fn cost_of(chosen: Plan) -> Cost {
   parking = chosen.parking()
-  runs = chosen.rounds + chosen.reruns.flat_map(later => later)
+  runs = chosen.first_runs + chosen.reruns.flat_map(later => later)
   (parking.peak, runs.size, parking.total, runs.sum())
 }
 
 // No plan whose rounds lie between `earliest` and `latest` costs less than this.
 fn least_cost(job: Job, earliest: [Size], latest: [Size]) -> Cost {
-  parking = plan.estimate_parking(job, latest, plan.find_last_rounds(job, earliest))
+  parking = plan.estimate_parking(job, latest, plan.find_last_uses(job, earliest))
   (parking.peak, earliest.size, parking.total, earliest.sum())
 }
 

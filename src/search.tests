@@ -6,7 +6,7 @@ import ./report
 import ./samples { delivered, measure, repeatable, stream }
 
 fn Choice.round_of(self, name: Str) -> Size {
-  @plan.rounds[@plan.job.steps.find_where(step => step.name == name) else panic("no such step")]
+  @plan.first_runs[@plan.job.steps.find_where(step => step.name == name) else panic("no such step")]
 }
 
 fn leveling(upload_size: Size, pcm_size: Size) -> Job {
@@ -288,7 +288,7 @@ fn joined_to(job: Job, start: Size) -> Set<Size> {
 // Whether a step that's joined to `parked` waits for a measurement that isn't ready in its round.
 fn has_reason_to_park(chosen: Plan, parked: Size) -> Bool {
   joined_to(chosen.job, parked).any(id => {
-    chosen.job.steps[id].needs.any(each => chosen.rounds[each] >= chosen.rounds[parked])
+    chosen.job.steps[id].needs.any(each => chosen.first_runs[each] >= chosen.first_runs[parked])
   })
 }
 

@@ -167,13 +167,13 @@ spec fn was_emptied(file: io.File) -> Bool {
 // Deletes the parked streams that no round after `round` reads.
 pub fn Storage.release(edit self, plan: Plan, round: Size) {
   claim fails == (io.File.resize failed _)
-  claim every id in 0..plan.last_rounds.size {
-    @parked.has(id) == ((old @parked).has(id) and (fails or plan.last_rounds[id] > round))
+  claim every id in 0..plan.last_uses.size {
+    @parked.has(id) == ((old @parked).has(id) and (fails or plan.last_uses[id] > round))
   }
 
   claim before io.File.resize(cut, _) {
     any id, file in old @parked {
-      identical(cut, file) and plan.last_rounds.get(id) is some(last) and last <= round
+      identical(cut, file) and plan.last_uses.get(id) is some(last) and last <= round
     }
   }
 
@@ -195,16 +195,16 @@ pub fn Storage.release(edit self, plan: Plan, round: Size) {
   for id, file in @parked {
     invariant every each, done in @parked {
       _rest.has(each)
-        or (plan.last_rounds.get(each) is some(last) and (last > round or was_emptied(done)))
+        or (plan.last_uses.get(each) is some(last) and (last > round or was_emptied(done)))
     }
 
-    if plan.last_rounds[id] > round { continue }
+    if plan.last_uses[id] > round { continue }
     file.resize(0) catch e {
       fail StorageError { message: "can't delete the parked {plan.job.steps[id].name}: {e.reason}" }
     }
   }
 
-  @parked.retain((id, _) => plan.last_rounds[id] > round)
+  @parked.retain((id, _) => plan.last_uses[id] > round)
 }
 
 // Makes the drafts durable. This comes before any is renamed, since a full disk may only show here.
