@@ -261,42 +261,38 @@ pub fn Plan.is_parked(self, id: Size) -> Bool {
   not @is_repeated(id) and needs_parking(@job.steps[id], @first_runs[id], @last_uses[id])
 }
 
-// Estimated bytes: the most that are parked at once, and all that are ever parked.
-pub data Parking { peak: Int, total: Int }
+// Estimated bytes: those that are parked during each round, and all that are ever parked.
+pub data Parking { held: List<Int>, total: Int }
 
-// A parked stream takes up room from its step's last run to the end of its last use.
+pub fn Parking.peak(self) -> Int { @held.max() else 0 }
+
+// A parked stream takes up room from its step's last run to the end of its last use. Nothing reads
+// a repeated step after its last run, so it counts for nothing.
 pub fn estimate_parking(job: Job, last_runs: [Size], last_uses: [Size]) -> Parking {
-  var changes = List.filled((last_uses.max() else 0) + 2, 0), total = 0
+  // The search calls this very often, so a span is only marked at its ends, and summed up below.
+  var held = List.filled((last_uses.max() else 0) + 2, 0), total = 0
   for id, step in job.steps {
     if not needs_parking(step, last_runs[id], last_uses[id]) { continue }
-    changes[last_runs[id]] += step.size
-    changes[last_uses[id] + 1] -= step.size
+    held[last_runs[id]] += step.size
+    held[last_uses[id] + 1] -= step.size
     total += step.size
   }
 
-  var held = 0, peak = 0
-  for change in changes {
-    held += change
-    peak = max(peak, held)
-  }
-
-  Parking { peak, total }
+  held.truncate(held.size - 1)
+  for round in 1..held.size { held[round] += held[round - 1] }
+  Parking { held, total }
 }
 
-// Nothing reads a repeated step after its last run, so it counts for nothing.
 pub fn Plan.parking(self) -> Parking {
   estimate_parking(@job, find_last_runs(@first_runs, @reruns), @last_uses)
 }
 
 // The estimated bytes in parked streams and drafts together, in the fullest round.
 pub fn Plan.disk_use(self) -> Int {
-  var held = List.filled(@round_count(), 0)
+  var held = @parking().held
   for id, step in @job.steps {
-    if step.destination is not none {
-      for round in @first_runs[id]..held.size { held[round] += step.size }
-    } else if @is_parked(id) {
-      for round in @first_runs[id]..=@last_uses[id] { held[round] += step.size }
-    }
+    if step.destination is none { continue }
+    for round in @first_runs[id]..held.size { held[round] += step.size }
   }
 
   held.max() else panic("a plan has a round for the upload")

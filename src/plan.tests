@@ -17,7 +17,7 @@ test "steps that need no measurement stream together, and nothing is parked" {
     measure("peak", "pcm"),
   ]))
   expect plan.round_count() == 1 and plan.steps_in(0) == [0, 1, 2, 3]
-  expect plan.parking() == Parking { peak: 0, total: 0 }
+  expect plan.parking() == Parking { held: [0], total: 0 } and plan.parking().peak() == 0
 }
 
 fn leveling() -> Job {
@@ -32,12 +32,12 @@ fn leveling() -> Job {
 test "a step waits a round for its measurement, along with those that read it" {
   plan = Plan.new(leveling())
   expect plan.first_runs == [0, 0, 0, 1, 1] and plan.parked_names() == ["pcm"]
-  expect plan.parking().peak == 600
+  expect plan.parking().peak() == 600
 }
 
 test "holding a step back parks its input instead" {
   plan = Plan.new(leveling(), not_before: [0, 0, 1])
-  expect plan.parked_names() == ["upload"] and plan.parking().peak == 50
+  expect plan.parked_names() == ["upload"] and plan.parking().peak() == 50
 }
 
 test "a delivered stream isn't parked a second time" {
@@ -58,7 +58,8 @@ test "the peak only adds up the streams that are on disk together" {
     measure("c", "y"),
     delivered("z", "y", "c"),
   ]))
-  expect plan.round_count() == 4 and plan.parking() == Parking { peak: 110, total: 111 }
+  expect plan.round_count() == 4 and plan.parking().peak() == 110
+  expect plan.parking() == Parking { held: [1, 11, 110, 100], total: 111 }
 }
 
 test "disk use counts a draft from its round on, and a parked stream until its last" {
@@ -88,7 +89,8 @@ test "a repeated chain runs in just the rounds that read it, and only its input 
   expect plan.steps_in(0) == [0, 1, 2, 3] and plan.steps_in(1) == [4]
   expect plan.steps_in(2) == [1, 2, 5]
   expect plan.parked_names() == ["upload"] and plan.last_uses[0] == 2
-  expect plan.parking() == Parking { peak: 50, total: 50 } and plan.disk_use() == 650
+  expect plan.parking() == Parking { held: [50, 50, 50], total: 50 }
+  expect plan.parking().peak() == 50 and plan.disk_use() == 650
 }
 
 test "a marked step that runs once is parked until the last run of its reader" {

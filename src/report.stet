@@ -17,7 +17,7 @@ pub fn describe_plan(choice: Choice, disk_limit: Size?) -> Text {
     }
   }
 
-  text.add("estimated peak parked: {short_size(plan.parking().peak)}\n")
+  text.add("estimated peak parked: {short_size(plan.parking().peak())}\n")
   if disk_limit is not none {
     text.add("estimated peak disk use: {short_size(plan.disk_use())}\n")
   }

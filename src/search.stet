@@ -133,13 +133,13 @@ fn Search.hold_back(self, first_runs: [Size], id: Size, round: Size) -> List<Siz
 fn cost_of(chosen: Plan) -> Cost {
   parking = chosen.parking()
   runs = chosen.first_runs + chosen.reruns.flat_map(later => later)
-  (parking.peak, runs.size, parking.total, runs.sum())
+  (parking.peak(), runs.size, parking.total, runs.sum())
 }
 
 // No plan whose rounds lie between `earliest` and `latest` costs less than this.
 fn least_cost(job: Job, earliest: [Size], latest: [Size]) -> Cost {
   parking = plan.estimate_parking(job, latest, plan.find_last_uses(job, earliest))
-  (parking.peak, earliest.size, parking.total, earliest.sum())
+  (parking.peak(), earliest.size, parking.total, earliest.sum())
 }
 
 // The last round that each step can have, if none is to be later than its round in `not_after`.

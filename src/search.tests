@@ -30,12 +30,12 @@ test "one shared stream is parked in place of several that are each smaller" {
     stream("right", "upload", size: 60),
     delivered("mix", "left right", "peak"),
   ]))
-  expect choice.plan.parking().peak == 100
+  expect choice.plan.parking().peak() == 100
 }
 
 test "the upload stays in its pipe until a round that reads it" {
   choice = choose_plan(Job.new(100, [measure("intro", ""), delivered("level", "upload", "intro")]))
-  expect choice.round_of("upload") == 1 and choice.plan.parking().peak == 0
+  expect choice.round_of("upload") == 1 and choice.plan.parking().peak() == 0
 }
 
 test "a search that's cut short says so, and still gives a plan" {
@@ -52,7 +52,7 @@ test "a show with thirty formats is planned exactly" {
   }
 
   choice = choose_plan(Job.new(50, declarations))
-  expect choice.is_best and choice.plan.parking().peak == 50
+  expect choice.is_best and choice.plan.parking().peak() == 50
 }
 
 // Each step takes its inputs from earlier ones. With `has_marks` or `has_blanks`, it's the same job
@@ -210,7 +210,7 @@ fn expect_best_plan(job: Job) {
   (cost, disk_use) = model_cost(job, runs_of(choice.plan), count)
   expect schedules.has(runs_of(choice.plan))
   expect schedules.all(runs => cost <= model_cost(job, runs, count).0)
-  expect choice.plan.parking().peak == cost.0 and choice.plan.disk_use() == disk_use
+  expect choice.plan.parking().peak() == cost.0 and choice.plan.disk_use() == disk_use
   if job.steps.all(step => step.needs.is_empty()) { expect count == 1 and cost.2 == 0 }
 }
 
@@ -244,7 +244,7 @@ test "a dozen marked tracks are planned exactly, though every step around them h
     delivered("mix", mixed, "gain"),
   ]
   choice = choose_plan(Job.new(5000, declarations))
-  expect choice.is_best and choice.plan.parking().peak == 5000
+  expect choice.is_best and choice.plan.parking().peak() == 5000
 
   // A measurement waits for the last round, so that its track isn't decoded a third time.
   expect choice.round_of("length0") == 2 and choice.plan.steps_in(1).size == 1
