@@ -59,7 +59,7 @@ fn RepeatSearch.sweep(edit self, width: Int) -> Bool {
         if not @effort.spend() { return false }
         var next = copy sketch
         next.settle(@best.job, id, runs)
-        next.raise_floor(@best.job, @order[done + 1..], best_cost.0)
+        next.raise_floor(@best.job, @order[done + 1..], best_cost.peak_parked)
         if next.floor.cost() < best_cost { longer.push(next) }
       }
     }
@@ -187,7 +187,9 @@ fn Tally.park(edit self, size: Size, first: Size, last: Size) {
   @total += size
 }
 
-fn Tally.cost(self) -> Cost { (@held.max() else 0, @runs, @total, @round_sum) }
+fn Tally.cost(self) -> Cost {
+  Cost { peak_parked: @held.max() else 0, runs: @runs, total_parked: @total, round_sum: @round_sum }
+}
 
 // Whether it would cost no more than `other`, whatever were added to both. A parked stream spans
 // two rounds or more, so neither end of a plan holds more than the round beside it.

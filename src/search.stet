@@ -1,6 +1,11 @@
-// Chooses which streams to park. Holding a step back for a later round parks what it reads in place
-// of what it writes, so this searches the ways to hold steps back, by branch and bound. It only
-// proposes rounds: `Plan.new` makes a valid plan of whatever it's given.
+// Chooses which streams to park, by two searches.
+//
+// The first, in this file, runs each step once. Holding a step back for a later round parks what it
+// reads in place of what it writes, so it tries the ways to hold steps back, by branch and bound.
+// If some step can be repeated, the second, in repeats.stet, starts from that plan and looks for a
+// cheaper one that runs steps again in place of parking their streams.
+//
+// Both only propose rounds: `Plan.new` makes a valid plan of whatever it's given.
 part repeats, search_rules
 
 import ./job { Job }
@@ -10,9 +15,15 @@ import ./plan { Plan, is_no_later, is_schedule }
 // inputs, which for the first is about a second.
 const default_effort = 300_000_000
 
-// Lower is better: the peak of parked bytes, then the number of runs, then the total parked, then
-// the sum of the runs' rounds. The last keeps a step from being held back for nothing.
-type Cost = (Int, Int, Int, Int)
+// Lower is better, and costs are compared by their fields in this order.
+data Cost {
+  peak_parked: Int,
+  runs: Int,
+  total_parked: Int,
+  round_sum: Int,  // of all the runs, which keeps a step from being held back for nothing
+}
+
+Cost is Ordered
 
 // `is_best` is false if the search was cut short, so that another plan may park less.
 pub data Choice { plan: Plan, is_best: Bool }
@@ -133,13 +144,24 @@ fn Search.hold_back(self, first_runs: [Size], id: Size, round: Size) -> List<Siz
 fn cost_of(chosen: Plan) -> Cost {
   parking = chosen.parking()
   runs = chosen.first_runs + chosen.reruns.flat_map(later => later)
-  (parking.peak(), runs.size, parking.total, runs.sum())
+  Cost {
+    peak_parked: parking.peak(),
+    runs: runs.size,
+    total_parked: parking.total,
+    round_sum: runs.sum(),
+  }
 }
 
-// No plan whose rounds lie between `earliest` and `latest` costs less than this.
+// No plan that runs each step once, between `earliest` and `latest`, costs less than this. It takes
+// each stream to be made as late, and read as early, as it can be.
 fn least_cost(job: Job, earliest: [Size], latest: [Size]) -> Cost {
   parking = plan.estimate_parking(job, latest, plan.find_last_uses(job, earliest))
-  (parking.peak(), earliest.size, parking.total, earliest.sum())
+  Cost {
+    peak_parked: parking.peak(),
+    runs: earliest.size,
+    total_parked: parking.total,
+    round_sum: earliest.sum(),
+  }
 }
 
 // The last round that each step can have, if none is to be later than its round in `not_after`.

@@ -177,8 +177,12 @@ fn has_no_idle_repeat(job: Job, runs: Runs) -> Bool {
   }
 }
 
+// The peak parked, the runs, the total parked and the sum of the runs' rounds. It isn't a Cost, so
+// that a slip in the order of that type's fields would be caught.
+type ModelCost = (Int, Int, Int, Int)
+
 // Plays the rounds through, and sees what's on the disk in each. Returns the cost and the disk use.
-fn model_cost(job: Job, runs: Runs, count: Int) -> (Cost, Int) {
+fn model_cost(job: Job, runs: Runs, count: Int) -> (ModelCost, Int) {
   var peak = 0, disk_use = 0, ever_parked = Set<Int>()
   for now in 0..count {
     var held = 0, drafted = 0
@@ -210,8 +214,10 @@ fn expect_best_plan(job: Job) {
   (cost, disk_use) = model_cost(job, runs_of(choice.plan), count)
   expect schedules.has(runs_of(choice.plan))
   expect schedules.all(runs => cost <= model_cost(job, runs, count).0)
-  expect choice.plan.parking().peak() == cost.0 and choice.plan.disk_use() == disk_use
-  if job.steps.all(step => step.needs.is_empty()) { expect count == 1 and cost.2 == 0 }
+
+  (peak_parked, _, total_parked, _) = cost
+  expect choice.plan.parking().peak() == peak_parked and choice.plan.disk_use() == disk_use
+  if job.steps.all(step => step.needs.is_empty()) { expect count == 1 and total_parked == 0 }
 }
 
 test "no plan has fewer rounds, and none with as few costs less" (seed: Int) {
