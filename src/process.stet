@@ -113,32 +113,14 @@ pub fn Process.start(name: Str, line: Str, input_count: Size, given: [Measuremen
     :failed(cause) => fail failure(name, "couldn't start: {cause}")
   }
 
-  // Both `watch` and `receive` wait for it, so neither may take its exit away from the other.
+  // The runner and `receive` both wait for it, so neither may take its exit away from the other.
   Exec.defer_reaping(child, true)
   output = Exec.stream(child, :output) else panic("the output is a pipe")
   Process { name, child, output, inputs }
 }
 
-// Returns once the command has succeeded. It runs in the background, so if it asks for something at
-// the terminal, the system stops it for good. A deferred child reports no other kind of stop.
-pub fn Process.watch(self) {
-  // It needs nobody to read the command's output to see a failure.
-  claim if succeeds { @has_succeeded() }
-  claim never uses Net
-
-  if Exec.wait(@child) is :stopped(_) {
-    fail failure(@name, "needs the terminal, which a step can only print to")
-  }
-
-  @wait_for_success()
-}
-
-// Fails if the command has failed already, and doesn't wait for it.
-pub fn Process.check(self) {
-  if Exec.has_ended(@child) { @wait_for_success() }
-}
-
-fn Process.wait_for_success(self) {
+// Fails unless the command exits with 0 and leaves nothing running.
+fn Process.wait_for_exit(self) {
   had_leftovers = exec.wait_and_kill_leftovers(@child) else fail Interrupted {}
   match exec.wait_for_end(@child) {
     :exited(0) if had_leftovers => fail failure(@name, "left processes running")
@@ -148,6 +130,26 @@ fn Process.wait_for_success(self) {
     :timed_out => fail Interrupted {}
     :gone => panic("a command isn't reaped while it can be waited for")
   }
+}
+
+// Does as `wait_for_exit`, and also fails if the command asks for something at the terminal. It
+// runs in the background, so the system then stops it for good. A deferred child reports no other
+// kind of stop.
+pub fn Process.wait_for_exit_or_terminal_stop(self) {
+  // It needs nobody to read the command's output to see a failure.
+  claim if succeeds { @has_succeeded() }
+  claim never uses Net
+
+  if Exec.wait(@child) is :stopped(_) {
+    fail failure(@name, "needs the terminal, which a step can only print to")
+  }
+
+  @wait_for_exit()
+}
+
+// Does as `wait_for_exit` if the command has ended, and otherwise returns at once.
+pub fn Process.fail_if_already_failed(self) {
+  if Exec.has_ended(@child) { @wait_for_exit() }
 }
 
 // Whether this process's own command has been seen to exit with 0.
@@ -179,7 +181,7 @@ pub fn Process.receive(self) -> Arrival {
     :closed => {}
   }
 
-  @wait_for_success() catch e {
+  @wait_for_exit() catch e {
     return match e {
       StepFailed(problem) => :failed(problem)
       Interrupted(_) => :interrupted

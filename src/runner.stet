@@ -149,7 +149,7 @@ fn run_round(plan: Plan, round: Size, storage: Storage, edit measurements: Measu
     tasks.all(
       () => measure_all(plan.job, measures, processes),
       () => carry_all(plan, round, flows, processes, storage),
-      () => tasks.map(processes.keys(), id => processes[id].watch()),
+      () => tasks.map(processes.keys(), id => processes[id].wait_for_exit_or_terminal_stop()),
     )
   } catch e {
     process.stop_all(processes)
@@ -267,7 +267,7 @@ fn start_round(plan: Plan, round: Size, measurements: Measurements, edit process
     prove not processes.has(id)
     start_step(plan, id, measurements, edit processes)
     if (done + 1) % starts_between_checks == 0 {
-      for _, running in processes { running.check() }
+      for _, running in processes { running.fail_if_already_failed() }
     }
   }
 }
