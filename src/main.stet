@@ -12,6 +12,7 @@ import tasks
 import ./arguments
 import ./checksums { Checksums, FirstRuns }
 import ./destination
+import ./flows
 import ./job
 import ./plan { Plan }
 import ./process
@@ -33,7 +34,7 @@ claim never uses Stdin except [relay.relay]
 claim never uses Net.write except [relay.relay]
 claim never uses Net.close except [relay.relay]
 claim never uses io.File.write_at except [relay.relay]
-claim never uses relay.relay except [runner.carry]
+claim never uses relay.relay except [flows.carry]
 
 // There's one run, and it's of the job that the host declared.
 claim before runner.run(plan, _) {

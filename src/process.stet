@@ -24,6 +24,9 @@ pub type Process {
   pub readonly inputs: List<net.Conn>,
 }
 
+// By step.
+pub type Processes = Map<Size, Process>
+
 // Only `Process.measure` makes one, so it's always the output of a command that succeeded.
 pub type Measurement { pub readonly name: Text, pub readonly value: Text }
 
@@ -226,7 +229,7 @@ pub fn Process.measure(self) -> Measurement {
 }
 
 // Stops the commands and all that they started. Their inputs stay open until they're gone.
-pub fn stop_all(processes: Map<Size, Process>) {
+pub fn stop_all(processes: Processes) {
   claim every _, each in processes {
     any exec.stop(asked, _, _) returned _ { identical(asked.id(), each.child.id()) }
   }
