@@ -43,6 +43,12 @@ pub fn can_fill(value: Str) -> Bool {
     and value.bytes.all(byte => byte is 'a'..='z' | 'A'..='Z' | '0'..='9' | '.' | '_' | '-')
 }
 
+// Tells the host why `can_fill` refused the value of `measure`.
+pub fn describe_fill_rule(measure: Str) -> Text {
+  "{measure} goes into a file's name, so it may have only ASCII letters, digits,"
+    + " dots, _ and -, and may not begin with a dot"
+}
+
 // This leaves out the values that can't go into a name. A run fails if a blank has one of those.
 pub fn values_of(measurements: [Measurement]) -> Values {
   claim every name, value in result {

@@ -4,9 +4,8 @@ part flows_rules
 import io
 import tasks
 import ./jams { Jams, Pipes }
-import ./job { Step }
 import ./plan { Plan }
-import ./process { Processes, StepFailed }
+import ./process { Processes }
 import ./relay { Differed, Outlet, OverLimit, relay }
 import ./storage { Storage }
 
@@ -132,16 +131,10 @@ fn carry(plan: Plan, round: Size, flow: Flow, processes: Processes, storage: Sto
     }
   } catch e {
     match e {
-      io.Error(problem) => fail unwritable(step, "{problem.reason}")
-      OverLimit(_) => fail unwritable(step, "that would pass --disk-limit")
-      Differed(_) => fail StepFailed {
-        message: "{step.name} ran again in round {round + 1}, and its output differed",
-      }
+      io.Error(problem) => fail relay.unwritable(step.name, "{problem.reason}")
+      OverLimit(problem) => fail problem.as_failure_of(step.name)
+      Differed(problem) => fail problem.as_failure_of(step.name, round)
       else => fail e
     }
   }
-}
-
-fn unwritable(step: Step, reason: Str) -> StepFailed {
-  StepFailed { message: "can't write {step.name} to disk: {reason}" }
 }

@@ -20,8 +20,20 @@ pub data Outlet { pipe: net.ConnId, step: Size }
 // The stream's file would have passed the disk limit.
 pub data OverLimit {}
 
+pub fn OverLimit.as_failure_of(self, step: Str) -> StepFailed {
+  unwritable(step, "that would pass --disk-limit")
+}
+
 // A repeated step didn't write the same bytes as in its first run.
 pub data Differed {}
+
+pub fn Differed.as_failure_of(self, step: Str, round: Size) -> StepFailed {
+  StepFailed { message: "{step} ran again in round {round + 1}, and its output differed" }
+}
+
+pub fn unwritable(step: Str, reason: Str) -> StepFailed {
+  StepFailed { message: "can't write {step} to disk: {reason}" }
+}
 
 // How long a jam may stand still before more of its stream is held in memory.
 const patience = 250ms

@@ -36,7 +36,7 @@ pub fn run(plan: Plan, edit storage: Storage) -> List<Measurement> {
 
   // No value that goes into a file's name breaks the rule for those.
   claim if succeeds {
-    every taken in result { is_usable(plan.job, taken) }
+    every taken in result { fits_its_file_names(plan.job, taken) }
   }
 
   // Only a step that's marked, and isn't delivered, is ever started a second time.
@@ -86,7 +86,7 @@ pub fn run(plan: Plan, edit storage: Storage) -> List<Measurement> {
       id < plan.job.steps.size and is_measured_by(plan.job.steps[id], taken)
     }
 
-    invariant every _, taken in measurements { is_usable(plan.job, taken) }
+    invariant every _, taken in measurements { fits_its_file_names(plan.job, taken) }
 
     run_round(plan, round, storage, edit measurements)
     storage.record_usage()
@@ -122,7 +122,7 @@ fn run_round(plan: Plan, round: Size, storage: Storage, edit measurements: Measu
     ((old measurements).get(id) is some(earlier) and identical(earlier, taken))
       or (id < plan.job.steps.size
         and is_measured_by(plan.job.steps[id], taken)
-        and is_usable(plan.job, taken))
+        and fits_its_file_names(plan.job, taken))
   }
 
   // All of the round's flows are carried, and only once.
@@ -168,7 +168,7 @@ fn run_round(plan: Plan, round: Size, storage: Storage, edit measurements: Measu
       ((old measurements).get(each) is some(earlier) and identical(earlier, value))
         or (each < plan.job.steps.size
           and is_measured_by(plan.job.steps[each], value)
-          and is_usable(plan.job, value))
+          and fits_its_file_names(plan.job, value))
     }
 
     measurements[id] = taken[at]
@@ -183,7 +183,7 @@ fn measure_all(job: Job, ids: [Size], processes: Processes) -> List<Measurement>
   }
 
   claim if succeeds {
-    every taken in result { is_usable(job, taken) }
+    every taken in result { fits_its_file_names(job, taken) }
   }
 
   tasks.map(ids, id => take_measurement(job, processes[id]))
@@ -192,17 +192,16 @@ fn measure_all(job: Job, ids: [Size], processes: Processes) -> List<Measurement>
 // A value that's no good for a file's name fails its step now, before anything that needs it
 // starts.
 fn take_measurement(job: Job, running: Process) -> Measurement {
-  claim if succeeds { is_taken_from(running, result) and is_usable(job, result) }
+  claim if succeeds {
+    is_taken_from(running, result) and fits_its_file_names(job, result)
+  }
 
   // Other measurements are free.
-  claim every Process.measure(_) returned taken { succeeds == is_usable(job, taken) }
+  claim every Process.measure(_) returned taken { succeeds == fits_its_file_names(job, taken) }
 
   taken = running.measure()
   if not destination.can_fill(taken.value) and job.names_a_file_after(taken.name) {
-    fail StepFailed {
-      message: "{taken.name} goes into a file's name, so it may have only ASCII letters, digits,"
-        + " dots, _ and -, and may not begin with a dot",
-    }
+    fail StepFailed { message: destination.describe_fill_rule(taken.name) }
   }
 
   taken

@@ -29,7 +29,7 @@ spec fn is_measured_by(step: Step, measurement: Measurement) -> Bool {
 }
 
 // Whether the value is fit for each file's name that it goes into.
-spec fn is_usable(job: Job, measurement: Measurement) -> Bool {
+spec fn fits_its_file_names(job: Job, measurement: Measurement) -> Bool {
   every step in job.steps {
     if step.destination is some(file) {
       every blank in file.blanks {
