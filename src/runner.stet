@@ -90,19 +90,18 @@ pub fn run(plan: Plan, edit storage: Storage) -> List<Measurement> {
 
     run_round(plan, round, storage, edit measurements)
     storage.record_usage()
-    storage.release(plan, round)
-    give_room_back(plan, storage)
+    deleted = storage.release(plan, round)
+    give_room_back(deleted, storage)
   }
 
   measurements.values()
 }
 
-fn give_room_back(plan: Plan, storage: Storage) {
+fn give_room_back(deleted: [Size], storage: Storage) {
+  proved require every stream in deleted { storage.file(stream) is none }
   claim before Room.give_back(stream) { storage.file(stream) is none }
 
-  for id in 0..plan.job.steps.size {
-    if storage.file(id) is none { Room.give_back(id) }
-  }
+  for stream in deleted { Room.give_back(stream) }
 }
 
 // Returns once every command of the round has exited. If one fails, the others are stopped.

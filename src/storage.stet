@@ -14,6 +14,8 @@ pub type Storage {
   drafts: Map<Size, Draft> = Map(),
   pub readonly peak: Usage = Usage {},
 }
+  claim every id, _ in @parked { not @drafts.has(id) }
+
   // Once the files are made, only `release` closes one, until the whole Storage is discarded.
   claim every method except [prepare, release] { identical(@parked, old @parked) }
   claim every method except [prepare, deliver] { identical(@drafts, old @drafts) }
@@ -164,8 +166,12 @@ spec fn was_emptied(file: io.File) -> Bool {
   any io.File.resize(cut, size) returned _ { identical(cut, file) and size == 0 }
 }
 
-// Deletes the parked streams that no round after `round` reads.
-pub fn Storage.release(edit self, plan: Plan, round: Size) {
+// Deletes the parked streams that no round after `round` reads, and returns their steps.
+pub fn Storage.release(edit self, plan: Plan, round: Size) -> List<Size> {
+  claim if succeeds {
+    every id in result { @file(id) is none }
+  }
+
   claim fails == (io.File.resize failed _)
   claim every id in 0..plan.last_uses.size {
     @parked.has(id) == ((old @parked).has(id) and (fails or plan.last_uses[id] > round))
@@ -204,7 +210,9 @@ pub fn Storage.release(edit self, plan: Plan, round: Size) {
     }
   }
 
+  deleted = @parked.keys().filter(id => plan.last_uses[id] <= round)
   @parked.retain((id, _) => plan.last_uses[id] > round)
+  deleted
 }
 
 // Makes the drafts durable. This comes before any is renamed, since a full disk may only show here.

@@ -35,13 +35,13 @@ test "a parked stream lasts until its last round ends, and the peak counts it wi
   var storage = Storage.new()
   plan = prepared(edit storage, "show/b")
   storage.write(0, "12345")
-  storage.release(plan, 0)
+  expect storage.release(plan, 0) == []
   expect storage.file(0) is not none and storage.file(1) is none
   expect io.list_names("scratch") == ["other"]
 
   storage.write(2, "new")
   storage.record_usage()
-  storage.release(plan, 1)
+  expect storage.release(plan, 1) == [0]
   storage.record_usage()
   expect storage.file(0) is none and storage.peak == Usage { parked: 5, total: 8 }
 }
