@@ -5,5 +5,5 @@ stet 55 sha384:26ddffcae810c9e652173bd82c143449b901fbec22662ef3d37be99e9c436ea6b
 limits src/main.stet
   may edit anything
   may run /bin/bash --norc -p -o pipefail -c -- *
-  only src/storage may use system.Path.any_links
+  only src/draft may use system.Path.any_links
   only src/process may use exec.any_program

@@ -37,6 +37,9 @@ pub fn Destination.new(file: Setting) -> Destination {
   Destination { written: "{file}", folder: "{file.parent_folder()}", blanks, ending: plain }
 }
 
+// Whether its name is known from the start.
+pub fn Destination.is_plain(self) -> Bool { @blanks.is_empty() }
+
 // Whether a measurement's value may go into a file's name.
 pub fn can_fill(value: Str) -> Bool {
   not value.starts_with(".")
@@ -94,7 +97,7 @@ spec fn is_directly_in(path: Path, folder: Path) -> Bool {
 pub fn Destination.path(self, values: Values) -> Path {
   claim @allows(result)
 
-  if @blanks.is_empty() { return @written }
+  if @is_plain() { return @written }
   name = @filled_name(values)
   @folder.inside(name) else panic("a value isn't empty, and doesn't begin with a dot")
 }
@@ -102,7 +105,7 @@ pub fn Destination.path(self, values: Values) -> Path {
 // That path as the host would write it, without the "./" that a Path puts before a bare name.
 pub fn Destination.display(self, values: Values) -> Text {
   written = @written.display()
-  if @blanks.is_empty() { return written }
+  if @is_plain() { return written }
   (folder, name) = written.cut_last('/')
   if name is none { @filled_name(values) } else { "{folder}/{@filled_name(values)}" }
 }

@@ -6,12 +6,13 @@ import file_details
 import io
 import tasks
 import ./destination { Destination, Values }
+import ./draft { Clashes, Draft, Drafts, Occupied, clashes_among, prepare_to_replace }
 import ./plan { Plan }
 
 // Both maps are by step.
 pub type Storage {
   parked: Map<Size, io.File> = Map(),
-  drafts: Map<Size, Draft> = Map(),
+  drafts: Drafts = Map(),
   pub readonly peak: Usage = Usage {},
 }
   claim every id, _ in @parked { not @drafts.has(id) }
@@ -21,17 +22,12 @@ pub type Storage {
   claim every method except [prepare, deliver] { identical(@drafts, old @drafts) }
   claim every method except [record_usage] { @peak == old @peak }
 
-type Draft { file: io.File, path: Path, destination: Destination }
-
 // Bytes on disk: in parked streams alone, and in those and the files to deliver.
 pub data Usage { parked: Int = 0, total: Int = 0 }
 
 pub data Delivery { destination: Text, size: Size }
 
 pub data StorageError { message: Text }
-
-// A rename would have replaced one of the run's own finished files.
-data Occupied {}
 
 pub fn Storage.new() -> Storage { Storage {} }
 
@@ -67,7 +63,6 @@ pub fn Storage.prepare(edit self, plan: Plan, scratch: Path) {
     every id, step in plan.job.steps { @drafts.has(id) == (step.destination is not none) }
   }
 
-  // With one suffix for all drafts, two spellings of one destination collide.
   suffix = codec.hex(Random.bytes(6))
   for id, step in plan.job.steps {
     if plan.is_parked(id) {
@@ -77,25 +72,10 @@ pub fn Storage.prepare(edit self, plan: Plan, scratch: Path) {
     }
 
     destination = step.destination else continue
-    written = destination.written
-    path: Path = "{written}.{suffix}.part"
-    may_replace_a_file = destination.blanks.is_empty() and not is_dangling_link(written)
-    replacing = if may_replace_a_file { some(written) } else { none }
-    file = io.create_new(path, replacing) catch e {
+    @drafts[id] = Draft.create(destination, suffix) catch e {
       reason = if e.reason is :exists { "another step delivers it too" } else { "{e.reason}" }
-      fail StorageError { message: "can't deliver {written.display()}: {reason}" }
+      fail StorageError { message: "can't deliver {destination.written.display()}: {reason}" }
     }
-
-    @drafts[id] = Draft { file, path, destination }
-  }
-}
-
-// Such a link has no permissions to pass on. If it can't be looked at, `io.create_new` says why.
-fn is_dangling_link(path: Path) -> Bool {
-  {
-    io.stat_no_follow(path)?.kind is some(:link) and io.stat(path.any_links()) is none
-  } catch _ {
-    false
   }
 }
 
@@ -247,24 +227,22 @@ pub fn Storage.deliver(edit self, values: Values) -> List<Delivery> {
     Delivery { destination: draft.destination.display(values), size: draft.file.size() }
   })
 
-  // Only a filled-in name can turn out to be another file's, since `prepare` has tried the rest.
-  has_blanks = @drafts.any((_, draft) => not draft.destination.blanks.is_empty())
-  protected = if has_blanks { @drafts.map((_, draft) => draft.file.stat()) } else { [] }
+  clashes = clashes_among(@drafts)
 
   // The upload can't be had again, so from here on they're out of `discard`'s reach.
   finished = replace(edit @drafts, Map())
-  tasks.uncanceled(forever, () => rename_drafts(finished, values, protected))
+  tasks.uncanceled(forever, () => rename_drafts(finished, values, clashes))
   deliveries
 }
 
 // It stops renaming at the first failure, and then says where every file is. A durable rename can
 // fail either before or after it has replaced a file, so the folders are synced separately.
-fn rename_drafts(drafts: Map<Size, Draft>, values: Values, protected: [io.Stat]) {
+fn rename_drafts(drafts: Drafts, values: Values, clashes: Clashes) {
   var problems = List<Text>(), replaced = "", kept = ""
   for _, draft in drafts {
     name = draft.destination.display(values)
     if problems.is_empty() {
-      rename_draft(draft, draft.destination.path(values), protected) catch e {
+      draft.rename(draft.destination.path(values), clashes) catch e {
         reason: Text = match e {
           io.Error(problem) => "{problem.reason}"
           Occupied(_) => "another step's file is there"
@@ -288,46 +266,8 @@ fn rename_drafts(drafts: Map<Size, Draft>, values: Values, protected: [io.Stat])
   }
 }
 
-// It asks the system which file is at `to`, since two spellings may be one name.
-fn rename_draft(draft: Draft, to: Path, protected: [io.Stat]) {
-  if not protected.is_empty() and io.stat_no_follow(to) is some(there) {
-    if protected.any(each => each.is_same_file(there)) { fail Occupied {} }
-  }
-
-  if not draft.destination.blanks.is_empty() { prepare_to_replace(draft.file, to) }
-  io.rename(draft.path, to, durable: false)
-}
-
-// Does for a filled-in name what `io.create_new` did at the start for a plain one: it refuses all
-// but a file, even through a link, and gives the draft that file's permissions.
-fn prepare_to_replace(draft: io.File, to: Path) {
-  claim before file_details.copy_permissions<io.File, io.File>(_, changed, _) {
-    identical(changed, draft)
-  }
-
-  claim before file_details.set_metadata<io.File>(file: changed) { identical(changed, draft) }
-
-  followed = to.any_links()
-  earlier = file_details.metadata(followed, follow: true) else return
-  if earlier.kind is :folder { fail io.error(to, :is_folder) }
-  if earlier.kind is not :file { fail io.error(to, :not_file) }
-
-  are_copied = file_details.copy_permissions(io.open(followed), draft) catch e {
-    if e.reason is not :denied { fail e }
-    false
-  }
-
-  // The draft's group may not be that file's, so it and everyone else get the rights that both had.
-  if not are_copied {
-    common = (earlier.mode >> 3) & earlier.mode & 0o7
-    file_details.set_metadata(draft, mode: (earlier.mode & 0o700) | (common << 3) | common)
-  }
-
-  draft.sync()
-}
-
 // Tries every draft's folder, and returns the first problem.
-fn sync_folders(drafts: Map<Size, Draft>, values: Values) -> Text? {
+fn sync_folders(drafts: Drafts, values: Values) -> Text? {
   var problem: Text? = none
   for _, draft in drafts {
     io.sync_parent(draft.path) catch e {
