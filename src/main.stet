@@ -11,6 +11,7 @@ import system
 import tasks
 import ./arguments
 import ./checksums { Checksums, FirstRuns }
+import ./delivery { DeliveryFailed }
 import ./destination
 import ./flows
 import ./job
@@ -60,10 +61,11 @@ claim never uses exec.start except [process.Process.start]
 claim never uses process.Process.start except [runner.run]
 
 // Nothing is delivered unless every round has succeeded.
-claim before Storage.deliver(_, _) { runner.run returned _ }
-claim never uses io.rename except [Storage.deliver]
-claim never uses file_details.copy_permissions except [Storage.deliver]
-claim never uses file_details.set_metadata except [Storage.deliver]
+claim before delivery.deliver(_, _) { runner.run returned _ }
+claim never uses Storage.take_drafts except [delivery.deliver]
+claim never uses io.rename except [delivery.deliver]
+claim never uses file_details.copy_permissions except [delivery.deliver]
+claim never uses file_details.set_metadata except [delivery.deliver]
 
 // Once the renames have begun, no finished file is deleted.
 claim before io.remove(_, _) { io.rename never called }
@@ -132,7 +134,7 @@ fn run_and_deliver(plan: Plan, disk_limit: Size?, scratch: Path, edit storage: S
   }
 
   // Files are named after this run's measurements.
-  claim before Storage.deliver(_, given) {
+  claim before delivery.deliver(_, given) {
     any runner.run(_, _) returned taken { identical(given, destination.values_of(taken)) }
   }
 
@@ -150,12 +152,13 @@ fn run_and_deliver(plan: Plan, disk_limit: Size?, scratch: Path, edit storage: S
     // Syncing may have been slow, and this is the last chance to heed a signal.
     if not tasks.yield_now() { fail process.Interrupted {} }
     values = destination.values_of(measurements)
-    report.describe_run(measurements, storage.deliver(values), storage.peak)
+    report.describe_run(measurements, delivery.deliver(edit storage, values), storage.peak)
   } catch e {
     message: Text = match e {
       process.StepFailed(problem) => problem.message
       process.Interrupted(_) | io.Error { reason: :canceled, .. } => "interrupted"
       StorageError(problem) => problem.message
+      DeliveryFailed(problem) => problem.message
       io.Error(problem) => "{problem}"
     }
 

@@ -1,8 +1,9 @@
 // What's printed on standard output. Rounds are numbered from 1 here.
 import printf
+import ./delivery { Delivery }
 import ./process { Measurement }
 import ./search { Choice }
-import ./storage { Delivery, Usage }
+import ./storage { Usage }
 
 pub fn describe_plan(choice: Choice, disk_limit: Size?) -> Text {
   plan = choice.plan
@@ -33,7 +34,7 @@ pub fn describe_run(measurements: [Measurement], deliveries: [Delivery], peak: U
   var text = ""
   for each in measurements { text.add("measured {each.name}: {one_line(each.value)}\n") }
   for each in deliveries {
-    text.add("delivered {one_line(each.destination)}: {exact_size(each.size)}\n")
+    text.add("delivered {one_line(each.name)}: {exact_size(each.size)}\n")
   }
 
   text.add("peak parked: {exact_size(peak.parked)}\n")

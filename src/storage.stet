@@ -1,31 +1,27 @@
 // A run's files. A parked stream is a file with no name, whose space the system frees however the
-// program ends. A stream to deliver is a draft beside its destination, until it's renamed.
+// program ends. A stream to deliver is a draft that's kept here until its delivery begins.
 import codec
 import file_changes
-import file_details
 import io
 import tasks
-import ./destination { Destination, Values }
-import ./draft { Clashes, Draft, Drafts, Occupied, clashes_among, prepare_to_replace }
+import ./draft { Draft, Drafts }
 import ./plan { Plan }
 
 // Both maps are by step.
 pub type Storage {
   parked: Map<Size, io.File> = Map(),
-  drafts: Drafts = Map(),
+  pub readonly drafts: Drafts = Map(),
   pub readonly peak: Usage = Usage {},
 }
   claim every id, _ in @parked { not @drafts.has(id) }
 
   // Once the files are made, only `release` closes one, until the whole Storage is discarded.
   claim every method except [prepare, release] { identical(@parked, old @parked) }
-  claim every method except [prepare, deliver] { identical(@drafts, old @drafts) }
+  claim every method except [prepare, take_drafts] { identical(@drafts, old @drafts) }
   claim every method except [record_usage] { @peak == old @peak }
 
 // Bytes on disk: in parked streams alone, and in those and the files to deliver.
 pub data Usage { parked: Int = 0, total: Int = 0 }
-
-pub data Delivery { destination: Text, size: Size }
 
 pub data StorageError { message: Text }
 
@@ -200,91 +196,11 @@ pub fn Storage.sync_drafts(self) {
   for _, draft in @drafts { draft.file.sync() }
 }
 
-// Renames the drafts. Once it has begun, a signal doesn't stop it partway.
-pub fn Storage.deliver(edit self, values: Values) -> List<Delivery> {
-  claim before io.rename(from, to, _) {
-    any _, draft in old @drafts {
-      identical(from, draft.path) and identical(to, draft.destination.path(values))
-    }
-  }
+// Puts the drafts out of `discard`'s reach.
+pub fn Storage.take_drafts(edit self) -> Drafts {
+  claim identical(result, old @drafts) and @drafts.is_empty()
 
-  // No value sends a file into another folder.
-  claim before io.rename(from, to, _) {
-    any _, draft in old @drafts { identical(from, draft.path) and draft.destination.allows(to) }
-  }
-
-  // Only a draft's permissions are changed, and never an earlier file's.
-  claim before prepare_to_replace(changed, _) {
-    any _, draft in old @drafts { identical(changed, draft.file) }
-  }
-
-  claim never uses file_details.copy_permissions except [prepare_to_replace]
-  claim never uses file_details.set_metadata except [prepare_to_replace]
-
-  claim identical(@drafts, old @drafts) or @drafts.is_empty()
-
-  deliveries = @drafts.map((_, draft) => {
-    Delivery { destination: draft.destination.display(values), size: draft.file.size() }
-  })
-
-  clashes = clashes_among(@drafts)
-
-  // The upload can't be had again, so from here on they're out of `discard`'s reach.
-  finished = replace(edit @drafts, Map())
-  tasks.uncanceled(forever, () => rename_drafts(finished, values, clashes))
-  deliveries
-}
-
-// It stops renaming at the first failure, and then says where every file is. A durable rename can
-// fail either before or after it has replaced a file, so the folders are synced separately.
-fn rename_drafts(drafts: Drafts, values: Values, clashes: Clashes) {
-  var problems = List<Text>(), replaced = "", kept = ""
-  for _, draft in drafts {
-    name = draft.destination.display(values)
-    if problems.is_empty() {
-      draft.rename(draft.destination.path(values), clashes) catch e {
-        reason: Text = match e {
-          io.Error(problem) => "{problem.reason}"
-          Occupied(_) => "another step's file is there"
-        }
-
-        problems.push("can't deliver {name}: {reason}")
-      }
-    }
-
-    if problems.is_empty() {
-      replaced.add(", but {name} was delivered")
-    } else {
-      kept.add("; {describe_undelivered(draft, name)}")
-    }
-  }
-
-  // The name of a draft that stays has to be durable too.
-  if sync_folders(drafts, values) is some(problem) { problems.push(problem) }
-  if not problems.is_empty() {
-    fail StorageError { message: "{problems.join("; ")}{replaced}{kept}" }
-  }
-}
-
-// Tries every draft's folder, and returns the first problem.
-fn sync_folders(drafts: Drafts, values: Values) -> Text? {
-  var problem: Text? = none
-  for _, draft in drafts {
-    io.sync_parent(draft.path) catch e {
-      name = draft.destination.display(values)
-      problem = problem else "can't sync the folder of {name}: {e.reason}"
-    }
-  }
-
-  problem
-}
-
-// A rename may have failed because something else removed the draft. One that can't be looked at
-// may well be there.
-fn describe_undelivered(draft: Draft, name: Str) -> Text {
-  is_there = io.exists(draft.path) catch _ { true }
-  state = if is_there { "is kept" } else { "is missing, and was" }
-  "{draft.path.display()} {state} for {name}"
+  replace(edit @drafts, Map())
 }
 
 // Removes the drafts of a run that stopped before its renames, even after a signal.

@@ -1,6 +1,7 @@
 import file_details
 import system { FakeDisk }
-import ./destination { Value }
+import ./delivery { DeliveryFailed, deliver }
+import ./destination { Value, Values }
 import ./job { Job }
 import ./samples { delivered, measure }
 
@@ -54,7 +55,7 @@ test "a destination only changes when it's delivered" {
 
   is_delivered = each(true, false)
   if is_delivered {
-    expect storage.deliver(Map()).map(each => each.size) == [3, 0]
+    expect deliver(edit storage, Map()).map(each => each.size) == [3, 0]
   }
 
   storage.discard()
@@ -67,7 +68,7 @@ test "a draft that something else has removed isn't said to be kept" {
   _ = prepared(edit storage, "show/b")
   (a, b) = (storage.drafts[2].path.display(), storage.drafts[3].path.display())
   io.remove(storage.drafts[2].path)
-  _ = storage.deliver(Map()) catch StorageError(e) {
+  _ = deliver(edit storage, Map()) catch DeliveryFailed(e) {
     expect e.message
       == "can't deliver show/a: no such file or folder;"
         + " {a} is missing, and was for show/a; {b} is kept for show/b"
@@ -98,7 +99,7 @@ test "a name that's too long once it's filled in is a failed rename" {
   var storage = Storage.new()
   _ = prepared(edit storage, `show/{peak}`)
   (draft, long) = (storage.drafts[3].path, "x".repeat(256))
-  expect storage.deliver(peak_of(long)) fails StorageError {
+  expect deliver(edit storage, peak_of(long)) fails DeliveryFailed {
     message: "can't deliver show/{long}: {system.FsError.invalid}, but show/a was delivered;"
       + " {draft.display()} is kept for show/{long}",
   }
@@ -110,7 +111,7 @@ test "what has the name as it was written isn't in the way" {
   io.make_folders(`show/{peak}`)
   var storage = Storage.new()
   _ = prepared(edit storage, `show/{peak}`)
-  expect storage.deliver(peak_of("b")).map(each => each.destination) == ["show/a", "show/b"]
+  expect deliver(edit storage, peak_of("b")).map(each => each.name) == ["show/a", "show/b"]
   expect io.list_names("show") == ["a", "b", `{peak}`]
 }
 
@@ -131,7 +132,7 @@ test "a finished file isn't replaced by another whose name comes to the same, ho
   storage.write(3, "second")
   (a, b) = (storage.drafts[2].destination, storage.drafts[3].destination)
   (draft, values) = (storage.drafts[3].path, peak_of(value))
-  expect storage.deliver(values) fails StorageError {
+  expect deliver(edit storage, values) fails DeliveryFailed {
     message: "can't deliver {b.display(values)}: another step's file is there,"
       + " but {a.display(values)} was delivered; {draft.display()} is kept for {b.display(values)}",
   }
@@ -145,7 +146,10 @@ test "a value that names another step's draft doesn't replace it" {
   _ = prepared(edit storage, "show/b", first: `show/{peak}`)
   storage.write(3, "second")
   draft = storage.drafts[3].path
-  expect storage.deliver(peak_of(draft.display().trim_prefix("show/"))) fails StorageError { .. }
+  expect deliver(edit storage, peak_of(draft.display().trim_prefix("show/"))) fails DeliveryFailed {
+    ..,
+  }
+
   expect io.read_text(draft) == "second"
 }
 
@@ -155,7 +159,7 @@ test "a link to another of the run's files is replaced like any link" {
   _ = prepared(edit storage, `show/{peak}`)
   storage.write(2, "first")
   storage.write(3, "second")
-  _ = storage.deliver(peak_of("b"))
+  _ = deliver(edit storage, peak_of("b"))
   expect io.read_text("show/a") == "first" and io.read_text("show/b") == "second"
 }
 
@@ -174,7 +178,7 @@ test "a file under a filled-in name takes the permissions of the one that it rep
 
   var storage = Storage.new()
   _ = prepared(edit storage, `show/{peak}`)
-  _ = storage.deliver(peak_of("b"))
+  _ = deliver(edit storage, peak_of("b"))
   Disk.restart(each(0..4))
   expect mode_of("show/b") == after and io.stat("show/b")?.size == 0
 }
@@ -189,7 +193,7 @@ test "a filled-in name that leads to a folder or a pipe is a failed rename" {
   var storage = Storage.new()
   _ = prepared(edit storage, `show/{peak}`)
   draft = storage.drafts[3].path.display()
-  expect storage.deliver(peak_of(name)) fails StorageError {
+  expect deliver(edit storage, peak_of(name)) fails DeliveryFailed {
     message: "can't deliver show/{name}: {reason}, but show/a was delivered;"
       + " {draft} is kept for show/{name}",
   }
@@ -200,7 +204,7 @@ test "a filled-in name replaces a file on a disk whose modes can't be changed" {
   io.save("show/b", "earlier")
   var storage = Storage.new()
   _ = prepared(edit storage, `show/{peak}`)
-  _ = storage.deliver(peak_of("b"))
+  _ = deliver(edit storage, peak_of("b"))
   expect io.read_text("show/b") == ""
 }
 
@@ -211,7 +215,7 @@ fn delivered_mode(name: Setting) -> Int? {
   {
     _ = prepared(edit storage, name)
     storage.write(3, "new")
-    _ = storage.deliver(peak_of("b"))
+    _ = deliver(edit storage, peak_of("b"))
   } catch _ {
     return none
   }
