@@ -167,6 +167,8 @@ fn run_and_deliver(plan: Plan, disk_limit: Size?, scratch: Path, edit storage: S
 }
 
 fn run(choice: Choice, disk_limit: Size?, scratch: Path) -> u8 {
+  claim if result == refused { Stdin.read never called }
+
   (outcome, signal) = stopping.until_signal(() => {
     var storage = Storage.new()
     ending = Outcome.done(run_and_deliver(choice.plan, disk_limit, scratch, edit storage)) catch e {
