@@ -4,18 +4,15 @@ import server/scenarios {
   CommandResult, becomes_true, main_host, power_loss, read_file, remove_file, run_command,
   set_disk_fault, start_command, wait, write_file,
 }
+import ./scenes/jobs {
+  ExpectedFile, contents, expected_files, leveling, register_leveling, set_up_three_files,
+  three_files, three_named_files,
+}
+import ./scenes/machine { drafts, files, printing, refused_with, register, register_once, started }
 
 with scenarios
 
 fn with_tool(scene: fn()) { scenarios.run(main, autostart: false, scene) }
-
-const leveling = "--measure peak --reads upload --run peak"
-  + " --step pcm --reads upload --size 600M --run decode"
-  + " --step level --reads pcm --needs peak --run level --deliver out"
-
-fn refused_with(message: Str) -> CommandResult {
-  CommandResult { exit_code: 2, stderr: "readonce: {message}\n" }
-}
 
 test "a dry run prints the rounds, and what's parked depends on the estimates" {
   with_tool(() => {
@@ -52,16 +49,6 @@ test "a mistake in the arguments is refused" {
   })
 }
 
-fn register(line: Str, script: Script) { Exec.register("/bin/bash", script, [line]) }
-
-fn register_leveling(peak_code: Int = 0) {
-  register("peak", Script { steps: [:read_to_end, :stdout("-3\n"), :sleep(1m)], code: peak_code })
-  register("decode", Script { steps: [:read_to_end, :stdout("decoded")] })
-  register("level", Script { steps: [:read_to_end, :stdout("leveled!")] })
-}
-
-fn started() -> List<Text> { Exec.calls.map(words => words[words.size - 1]) }
-
 test "a run delivers its file, and reports its measurements and disk use" {
   with_tool(() => {
     register_leveling()
@@ -88,8 +75,6 @@ test "a step never starts if its measurement's command fails after printing" {
   })
 }
 
-fn files() -> List<Text> { main_host().edit_disk(disk => disk.files.keys()) }
-
 test "a circle is refused while the upload has yet to arrive" {
   with_tool(() => {
     tool =
@@ -104,10 +89,10 @@ test "a signal stops the commands and removes the drafts" {
     register_leveling()
     tool = start_command(leveling, piped_input: "mp3".bytes)
     wait(10s)
-    expect files().any(name => name.ends_with(".part"))
+    expect drafts().size == 1
     tool.signal(:term)
     expect tool.wait_for_exit(5s) == 143 and Exec.signals.has(:term)
-    expect started() == ["peak"] and not files().any(name => name.contains("out"))
+    expect started() == ["peak"] and files() == []
   })
 }
 
@@ -119,7 +104,7 @@ test "a signal while the drafts are being synced gets the same message" {
     wait(90s)
     tool.signal(:int)
     expect tool.wait_for_exit(1m) == 130 and tool.stderr() == "readonce: interrupted\n"
-    expect started().has("level") and not files().any(name => name.contains("out"))
+    expect started().has("level") and files() == []
   })
 }
 
@@ -134,52 +119,6 @@ test "a disk that fills up fails the run" {
   })
 }
 
-// `early` is finished in the first round. `out` and `extra/fresh` are finished in the second, and
-// only the last of the three has no earlier file.
-const three_files = "--step tagged --reads upload --run tag --deliver early {leveling}"
-  + " --step small --reads level --run shrink --deliver extra/fresh"
-
-// The same destinations, two of which are named after a measurement of the last round.
-const three_named_files = three_files
-    .replace("--deliver early", `--deliver ea{r}ly`)
-    .replace("extra/fresh", `extra/f{r}esh`)
-  + " --measure r --reads small --run letter"
-
-data Destination { path: Text, before: Text?, after: Text }
-
-const destinations: List<Destination> = [
-  Destination { path: "early", before: "earlier", after: "tagged" },
-  Destination { path: "out", before: "earlier", after: "leveled!" },
-  Destination { path: "extra/fresh", before: none, after: "small" },
-]
-
-// The command `failing` prints all of its output first, and only fails after the others have ended.
-fn set_up_three_files(failing: Str = "") {
-  outputs = [
-    ("tag", "tagged"),
-    ("peak", "-3"),
-    ("decode", "decoded"),
-    ("level", "leveled!"),
-    ("shrink", "small"),
-    ("letter", "r"),
-  ]
-  for (line, output) in outputs {
-    var script = Script { steps: [:read_to_end, :stdout(output)] }
-    if line == failing {
-      script = Script { steps: script.steps + [:sleep(1m)], code: 1 }
-    }
-
-    register(line, script)
-  }
-
-  write_file("extra/other", "")
-  for each in destinations {
-    if each.before is some(text) { write_file(each.path, text) }
-  }
-}
-
-fn contents() -> List<Text?> { destinations.map(file => read_file(file.path)) }
-
 // The faults include SIGTERM, which gives 143, and a kill or a power cut, which give 137.
 test "whatever fails, the exit code and the message say which destinations were replaced" {
   with_tool(() => {
@@ -190,7 +129,7 @@ test "whatever fails, the exit code and the message say which destinations were 
 
     // A signal that comes while the report is being printed ends the program without a message.
     is_late_signal = result.exit_code == 143 and result.stderr == "" and at_exit[0] == "tagged"
-    for at, file in destinations {
+    for at, file in expected_files {
       found = at_exit[at]
       is_replaced = is_late_signal or result.stderr.contains("{file.path} was delivered")
       match result.exit_code {
@@ -206,8 +145,6 @@ test "whatever fails, the exit code and the message say which destinations were 
   })
 }
 
-fn drafts() -> List<Text> { files().filter(name => name.ends_with(".part")) }
-
 test "a second Ctrl-C doesn't leave a delivery half done" {
   with_tool(() => {
     set_up_three_files()
@@ -220,7 +157,7 @@ test "a second Ctrl-C doesn't leave a delivery half done" {
     wait(250ms)
     tool.signal(:int)
     expect tool.wait_for_exit(1m) == 0 and tool.stdout().contains("delivered extra/fresh")
-    expect destinations.all(file => read_file(file.path) == file.after) and drafts() == []
+    expect expected_files.all(file => read_file(file.path) == file.after) and drafts() == []
   })
 }
 
@@ -239,7 +176,7 @@ test "whenever Ctrl-C is pressed, and however often, the run finishes or cleans 
     sync_time = if is_disk_very_slow { 1m } else { 1s }
     set_disk_fault(:slow(sync_time), optional: true)
     slow_to_stop = Script { steps: [:sleep(sync_time * 2), :stdout("-3")], ignores_signals: true }
-    Exec.register_once("/bin/bash", slow_to_stop, ["peak"])
+    register_once("peak", slow_to_stop)
 
     tool = start_command(three_named_files, piped_input: "mp3".bytes)
     wait(100ms + sync_time * first / 10)
@@ -252,18 +189,18 @@ test "whenever Ctrl-C is pressed, and however often, the run finishes or cleans 
     exit_code = tool.wait_for_exit(1h)
     expect drafts() == []
     if exit_code == 0 {
-      expect destinations.all(file => read_file(file.path) == file.after)
+      expect expected_files.all(file => read_file(file.path) == file.after)
       expect tool.stdout().contains("peak disk use") and tool.stderr() == ""
     } else {
       expect exit_code == 130 and not had_begun and tool.stderr() == "readonce: interrupted\n"
-      expect destinations.all(file => read_file(file.path) == "earlier")
+      expect expected_files.all(file => read_file(file.path) == "earlier")
     }
   })
 }
 
 // Runs the job, and puts a folder in the place of `blocked` while its first round is running.
-fn run_blocked(job: Str, blocked: Destination) -> CommandResult {
-  Exec.register_once("/bin/bash", Script { steps: [:stdout("-3"), :sleep(1m)] }, ["peak"])
+fn run_blocked(job: Str, blocked: ExpectedFile) -> CommandResult {
+  register_once("peak", Script { steps: [:stdout("-3"), :sleep(1m)] })
   tool = start_command(job, piped_input: "mp3".bytes)
   wait(10s)
   remove_file(blocked.path)
@@ -274,7 +211,7 @@ fn run_blocked(job: Str, blocked: Destination) -> CommandResult {
 }
 
 // Whether the new contents are where the message says: at the destination, or in a draft.
-fn is_where_told(file: Destination, message: Str) -> Bool {
+fn is_where_told(file: ExpectedFile, message: Str) -> Bool {
   if message.contains("{file.path} was delivered") { return read_file(file.path) == file.after }
   drafts().any(draft => {
     message.contains("{draft} is kept for {file.path}") and read_file(draft) == file.after
@@ -284,10 +221,10 @@ fn is_where_told(file: Destination, message: Str) -> Bool {
 test "whichever rename fails, and whatever else does, no finished file is lost" {
   with_tool(() => {
     set_up_three_files()
-    (job, blocked) = (each(three_files, three_named_files), destinations[each(0..3)])
+    (job, blocked) = (each(three_files, three_named_files), expected_files[each(0..3)])
     (result, were_all_found) = simulate(except: [:crash, :power_loss], () => {
       ending = run_blocked(job, blocked)
-      (ending, destinations.all(file => is_where_told(file, ending.stderr)))
+      (ending, expected_files.all(file => is_where_told(file, ending.stderr)))
     })
 
     expect result.exit_code is 1 | 2 | 143 and result.stdout == ""
@@ -298,11 +235,11 @@ test "whichever rename fails, and whatever else does, no finished file is lost" 
       expect were_all_found
       power_loss()
       if not result.stderr.contains("can't sync") {
-        expect destinations.all(file => is_where_told(file, result.stderr))
+        expect expected_files.all(file => is_where_told(file, result.stderr))
       }
     } else {
       // It stopped before the renames, so it has removed each draft that the disk let it.
-      expect destinations.all(file => read_file(file.path) != file.after)
+      expect expected_files.all(file => read_file(file.path) != file.after)
       left_behind = result.stderr.lines().filter(line => line.contains("a draft is left behind"))
       expect drafts().all(draft => left_behind.any(line => line.contains(draft)))
     }
@@ -314,7 +251,7 @@ test "if any step fails, nothing is delivered, whatever else fails too" {
     set_up_three_files(failing: each("tag", "peak", "decode", "level", "shrink"))
     result = simulate(() => run_command(three_files, input: "mp3"))
     expect result.exit_code is 1 | 2 | 137 | 143 and result.stdout == ""
-    expect contents() == destinations.map(file => file.before)
+    expect contents() == expected_files.map(file => file.before)
   })
 }
 
@@ -382,7 +319,7 @@ test "a disk limit has to be a size" {
 test "a deleted stream gives its room back, and another may outgrow its estimate if that fits" {
   with_tool(() => {
     for (line, output) in [("count", "1"), ("head", "1234"), ("sign", "1234goodbye\n")] {
-      register(line, Script { steps: [:read_to_end, :stdout(output)] })
+      register(line, printing(output))
     }
 
     limit = each(16, 15)
@@ -474,7 +411,7 @@ const twice_measured = "--upload-size 60M --step pcm --reads upload --size 600M 
 
 fn set_up_twice_measured() {
   register_leveling()
-  register("encode", Script { steps: [:read_to_end, :stdout("new")] })
+  register("encode", printing("new"))
   write_file("out", "earlier")
 }
 
@@ -503,13 +440,8 @@ test "a repeated step is named in each of its rounds, and each run gets all of i
 
 // The decoder does as usual until the run numbered `run`, from 1, which follows `script`.
 fn change_decoder(run: Int, script: Script) {
-  for _ in 1..run {
-    Exec.register_once("/bin/bash", Script { steps: [:read_to_end, :stdout("decoded")] }, [
-      "decode",
-    ])
-  }
-
-  Exec.register_once("/bin/bash", script, ["decode"])
+  for _ in 1..run { register_once("decode", printing("decoded")) }
+  register_once("decode", script)
 }
 
 test "a later run that writes other bytes fails its step, and nothing is delivered" {
@@ -550,7 +482,7 @@ test "if any run fails or differs, nothing is delivered, whatever else fails too
   with_tool(() => {
     set_up_twice_measured()
     (output, code) = each(("decoded", 1), ("dithered", 0))
-    change_decoder(each(1..=3), Script { steps: [:read_to_end, :stdout(output)], code })
+    change_decoder(each(1..=3), printing(output, code))
     result = simulate(() => run_command(twice_measured, input: "mp3"))
     expect result.exit_code is 1 | 2 | 137 | 143 and read_file("out") == "earlier"
   })
@@ -570,8 +502,8 @@ test "a file named after something that isn't a measurement is refused, also in 
 }
 
 fn register_hashing(hash: Str) {
-  register("hash", Script { steps: [:read_to_end, :stdout(hash)] })
-  register("tag", Script { steps: [:read_to_end, :stdout("ABC\n")] })
+  register("hash", printing(hash))
+  register("tag", printing("ABC\n"))
 }
 
 test "a file is named after a measurement of its own stream" {
@@ -606,8 +538,7 @@ test "a value that can't go into a name stops the run as a failed step does" {
       == "readonce: hash goes into a file's name, so it may have only ASCII letters, digits,"
         + " dots, _ and -, and may not begin with a dot\n"
     expect Exec.signals.has(:term) and not started().has("later")
-    expect read_file("notes") == "earlier" and not files().any(name => name.contains("out"))
-    expect drafts() == []
+    expect read_file("notes") == "earlier" and files() == ["notes"]
   })
 }
 
