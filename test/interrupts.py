@@ -3,24 +3,23 @@
 import os
 import resource
 import signal
-import subprocess
-import tempfile
 import time
 from pathlib import Path
 from signal import SIGHUP, SIGINT, SIGQUIT, SIGTERM, SIGXCPU
 
+from helpers import new_folder, start
 
-def start(folder, steps, on_interrupt=signal.SIG_DFL):
+
+def start_step(line, folder, on_interrupt=signal.SIG_DFL):
+    """Starts a job that delivers what `line` makes of the upload, as the file `o`."""
+
     def set_signals():
         for each in [SIGHUP, SIGQUIT]:
             signal.signal(each, signal.SIG_DFL)
         signal.signal(SIGINT, on_interrupt)
 
-    return subprocess.Popen(
-        [os.environ["PROGRAM"], *steps], cwd=folder, text=True,
-        stdin=subprocess.PIPE, stdout=subprocess.PIPE, stderr=subprocess.PIPE,
-        preexec_fn=set_signals,
-    )
+    steps = ["--step", "e", "--reads", "upload", "--deliver", "o", "--run", line]
+    return start(steps, folder, text=True, preexec_fn=set_signals)
 
 
 def wait_until(condition):
@@ -32,9 +31,9 @@ def wait_until(condition):
 
 def stop_slow_step(signals):
     """Returns the exit code, the last line of the message and the files that are left."""
-    with tempfile.TemporaryDirectory(dir=".") as folder:
+    with new_folder() as folder:
         line = 'trap "sleep 1; touch stopped; exit 1" TERM; touch began; cat'
-        with start(folder, ["--step", "e", "--reads", "upload", "--deliver", "o", "--run", line]) as tool:
+        with start_step(line, folder) as tool:
             wait_until(Path(folder, "began").exists)
             for each in signals:
                 time.sleep(0.3)
@@ -59,9 +58,8 @@ for last in [SIGQUIT, SIGXCPU]:
     assert code == -last and any(name.endswith(".part") for name in files), (last, code, files)
 
 # A run that's started with SIGINT ignored, as after a script's `&`, takes no notice of it.
-with tempfile.TemporaryDirectory(dir=".") as folder:
-    steps = ["--step", "e", "--reads", "upload", "--deliver", "o", "--run", "touch began; cat"]
-    with start(folder, steps, signal.SIG_IGN) as tool:
+with new_folder() as folder:
+    with start_step("touch began; cat", folder, signal.SIG_IGN) as tool:
         wait_until(Path(folder, "began").exists)
         for _ in range(2):
             tool.send_signal(SIGINT)

@@ -9,7 +9,7 @@ start() {
   size=$1
   shift
   head -c "$size" /dev/zero > feed &
-  sh -c 'echo $$ > pid; exec "$@"' sh "$PROGRAM" "$@" < feed > out &
+  sh "$(dirname "$0")/record_pid.sh" "$@" < feed > out &
 }
 
 # A last step measures `memory` with this command, and the function waits for the run and checks it.

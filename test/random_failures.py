@@ -3,9 +3,8 @@
 import os
 import random
 import subprocess
-import sys
-import tempfile
-from concurrent.futures import ThreadPoolExecutor
+
+from helpers import check_seeds, seed_count, start
 
 # How the line ends, what the message says, and how many seconds it may take to be noticed. What a
 # command leaves running has a second of its own.
@@ -30,7 +29,7 @@ READERS = [
 WITNESS = 'trap "touch stopped; exit 1" TERM; touch ready; sleep 100 & wait'
 
 
-def check(seed):
+def check(seed, folder):
     rng = random.Random(seed)
     ending, message, limit = ENDINGS[seed % len(ENDINGS)]
     size = rng.choice(["0", "1K", "65K", "100K", "190K", "10M"])
@@ -43,20 +42,17 @@ def check(seed):
     if "endless" in steps:
         steps += ["--step", "endless", "--run", "yes"]
 
-    with tempfile.TemporaryDirectory(dir=".") as folder:
-        command = [os.environ["PROGRAM"], *steps]
-        with subprocess.Popen(command, cwd=folder, stdin=subprocess.PIPE, stderr=subprocess.PIPE) as tool:
-            try:
-                code = tool.wait(15)
-            except subprocess.TimeoutExpired:
-                tool.terminate()
-                raise AssertionError(f"seed {seed}: the failure went unnoticed") from None
-            printed = tool.stderr.read().decode()
-        assert code == 1 and printed.endswith(f"readonce: outro {message}\n"), (seed, code, printed)
-        assert sorted(os.listdir(folder)) == ["failed", "ready", "stopped"], seed
-        delay = os.path.getmtime(f"{folder}/stopped") - os.path.getmtime(f"{folder}/failed")
-        assert delay < limit, (seed, delay)
+    with start(steps, folder) as tool:
+        try:
+            code = tool.wait(15)
+        except subprocess.TimeoutExpired:
+            tool.terminate()
+            raise AssertionError("the failure went unnoticed") from None
+        printed = tool.stderr.read().decode()
+    assert code == 1 and printed.endswith(f"readonce: outro {message}\n"), (code, printed)
+    assert sorted(os.listdir(folder)) == ["failed", "ready", "stopped"]
+    delay = os.path.getmtime(f"{folder}/stopped") - os.path.getmtime(f"{folder}/failed")
+    assert delay < limit, delay
 
 
-with ThreadPoolExecutor(2) as pool:
-    list(pool.map(check, range(int(sys.argv[1]) if len(sys.argv) > 1 else 30)))
+check_seeds(check, seed_count(30), at_once=2)

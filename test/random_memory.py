@@ -1,30 +1,26 @@
 #!/usr/bin/env python3
 """Runs plans with real commands, and checks that the program holds no more than they call for."""
-import os
 import random
 import re
 import subprocess
-import sys
-import tempfile
-from concurrent.futures import ThreadPoolExecutor
+
+from helpers import check_seeds, run, seed_count
 
 MEGABYTE = 1 << 20
 
 
-def peak_memory(steps, upload):
+def peak_memory(steps, folder, upload):
     """Runs the steps on what the shell line `upload` prints. Returns the most memory that it took."""
     needs = [word for step in steps if step[0] == "--measure" for word in ("--needs", step[1])]
     probe = ["--measure", "memory", *needs, "--run", "grep VmHWM /proc/$(cat pid)/status"]
-    shell = upload + """ | sh -c 'echo $$ > pid; exec "$@"' sh "$PROGRAM" "$@" """
-    with tempfile.TemporaryDirectory(dir=".") as folder:
-        report = subprocess.run(
-            ["sh", "-c", shell, "sh", *sum(steps, []), *probe],
-            stdout=subprocess.PIPE, cwd=folder, timeout=120, check=True,
-        ).stdout.decode()
+    with subprocess.Popen(upload, shell=True, stdout=subprocess.PIPE) as source:
+        result = run([*sum(steps, []), *probe], folder, timeout=120, records_pid=True, stdin=source.stdout)
+    assert result.returncode == 0, result.stderr
+    report = result.stdout.decode()
     return int(re.search(r"measured memory: \D*(\d+) kB", report)[1]) << 10
 
 
-def check_pauses(seed):
+def check_pauses(seed, folder):
     """Steps that read their inputs in step need no backlog, however they're joined or pause."""
     rng = random.Random(seed)
     streams, steps, unread = ["upload"], [], set()
@@ -41,11 +37,11 @@ def check_pauses(seed):
         streams.append(name)
     steps += [["--measure", f"size_{name}", "--reads", name, "--run", "wc -c"] for name in sorted(unread)]
 
-    taken = peak_memory(steps, f"yes {'x' * 999} | head -c 40000000")
-    assert taken < 24 * MEGABYTE, f"seed {seed} took {taken} bytes: {steps}"
+    taken = peak_memory(steps, folder, f"yes {'x' * 999} | head -c 40000000")
+    assert taken < 24 * MEGABYTE, f"it took {taken} bytes: {steps}"
 
 
-def check_small_writes(seed):
+def check_small_writes(seed, folder):
     """A jam takes about as much memory as the stream that it holds, however that was written."""
     rng = random.Random(seed)
     size, count = int(2 ** rng.uniform(0, 12)), 15_000
@@ -58,11 +54,9 @@ def check_small_writes(seed):
         ["--measure", "twice", "--reads", held, "--reads", held, "--run", "cat - /dev/fd/3 | wc -c"],
     ]
 
-    taken = peak_memory(steps, writer)
-    assert taken < 12 * MEGABYTE + 2 * size * count, f"seed {seed} took {taken} bytes for {size * count}"
+    taken = peak_memory(steps, folder, writer)
+    assert taken < 12 * MEGABYTE + 2 * size * count, f"it took {taken} bytes for {size * count}"
 
 
-seeds = int(sys.argv[1]) if len(sys.argv) > 1 else 24
-with ThreadPoolExecutor(8) as pool:
-    list(pool.map(check_pauses, range(seeds)))
-    list(pool.map(check_small_writes, range(seeds // 2)))
+check_seeds(check_pauses, seed_count(24), at_once=8)
+check_seeds(check_small_writes, seed_count(24) // 2, at_once=8)

@@ -2,10 +2,8 @@
 """Runs random pipelines, and checks that a step succeeds just when all of its commands do."""
 import os
 import random
-import subprocess
-import sys
-import tempfile
-from concurrent.futures import ThreadPoolExecutor
+
+from helpers import check_seeds, run, seed_count
 
 # Far more than the pipes of one line can hold, so `head` cuts off the command before it.
 UPLOAD = b"1\n" * 1_000_000
@@ -50,7 +48,7 @@ def random_line(rng):
     return line, output, all(worked)
 
 
-def check(seed):
+def check(seed, folder):
     rng = random.Random(seed)
     line, output, succeeds = random_line(rng)
 
@@ -66,24 +64,19 @@ def check(seed):
     steps += ["--step", "note", "--needs", "figure", "--run", "echo $figure | tee used", "--deliver", "note"]
 
     environment = rng.choice(ENVIRONMENTS)
-    with tempfile.TemporaryDirectory(dir=".") as folder:
-        with open(f"{folder}/.bashrc", "w") as file:
-            file.write(STARTUP)
-        run = subprocess.run(
-            [os.environ["PROGRAM"], *steps], env={**os.environ, **environment},
-            input=UPLOAD, capture_output=True, cwd=folder, timeout=60,
-        )
-        files = {name: open(f"{folder}/{name}", "rb").read() for name in os.listdir(folder)}
+    with open(f"{folder}/.bashrc", "w") as file:
+        file.write(STARTUP)
+    result = run(steps, folder, UPLOAD, env={**os.environ, **environment})
+    files = {name: open(f"{folder}/{name}", "rb").read() for name in os.listdir(folder)}
 
-    case = f"seed {seed}: {line!r} with {environment} gave {run.returncode}: {run.stderr}"
+    case = f"{line!r} with {environment} gave {result.returncode}: {result.stderr}"
     del files[".bashrc"]
     if succeeds:
-        assert run.returncode == 0, case
+        assert result.returncode == 0, case
         assert files == {"copy": UPLOAD, "seen": output, "note": figure, "used": figure}, case
     else:
-        assert run.returncode == 1 and f"readonce: {culprit} ".encode() in run.stderr, case
+        assert result.returncode == 1 and f"readonce: {culprit} ".encode() in result.stderr, case
         assert set(files) <= {"seen"}, case
 
 
-with ThreadPoolExecutor(4) as pool:
-    list(pool.map(check, range(int(sys.argv[1]) if len(sys.argv) > 1 else 200)))
+check_seeds(check, seed_count(200), at_once=4)

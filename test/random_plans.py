@@ -3,9 +3,8 @@
 import os
 import random
 import re
-import subprocess
-import sys
-import tempfile
+
+from helpers import check_seeds, run, seed_count
 
 # A shell filter, and what it does to bytes.
 FILTERS = [
@@ -70,15 +69,12 @@ def check(seed, folder, has_probes, has_marks):
     if has_probes:
         for name in streams:
             arguments += ["--measure", f"probe_{name}", "--reads", name, "--run", PROBE]
-    program = ["sh", "-c", 'echo $$ > pid; exec "$@"', "sh", os.environ["PROGRAM"]]
+    arguments = ["--upload-size", "1" if has_marks else "5", "--scratch", ".", *arguments]
 
-    def run(*options):
-        return subprocess.run(
-            [*program, "--upload-size", "1" if has_marks else "5", "--scratch", ".", *arguments, *options],
-            input=upload, capture_output=True, cwd=folder, timeout=60,
-        )
+    def run_job(*options):
+        return run([*arguments, *options], folder, upload, records_pid=True)
 
-    result = run()
+    result = run_job()
     assert result.returncode == 0, result.stderr
     report = result.stdout.decode()
     rounds = [line.split() for line in re.findall(r"^round \d+: (.*)", report, re.M)]
@@ -113,20 +109,14 @@ def check(seed, folder, has_probes, has_marks):
         assert f"peak disk use: {max(int(size) for _, size in seen)} bytes" in report, report
 
     # It fits in just that much room, and not in a byte less, unless the estimates already refuse it.
-    if has_marks and run("--dry-run", f"--disk-limit={max(total) - 1}").returncode == 0:
-        assert run(f"--disk-limit={max(total)}").returncode == 0
+    if has_marks and run_job("--dry-run", f"--disk-limit={max(total) - 1}").returncode == 0:
+        assert run_job(f"--disk-limit={max(total)}").returncode == 0
         for name in delivered:
             os.remove(f"{folder}/{name}")
-        result = run(f"--disk-limit={max(total) - 1}")
+        result = run_job(f"--disk-limit={max(total) - 1}")
         assert result.returncode == 1 and b"--disk-limit" in result.stderr, result.stderr
         assert sorted(os.listdir(folder)) == ["pid", "ran"]
 
 
-for seed in range(int(sys.argv[1]) if len(sys.argv) > 1 else 60):
-    for has_probes, has_marks in ((False, False), (True, False), (False, True)):
-        with tempfile.TemporaryDirectory(dir=".") as folder:
-            try:
-                check(seed, folder, has_probes, has_marks)
-            except Exception:
-                print(f"seed {seed} failed, with {has_probes=} and {has_marks=}")
-                raise
+for has_probes, has_marks in ((False, False), (True, False), (False, True)):
+    check_seeds(check, seed_count(60), has_probes=has_probes, has_marks=has_marks)
