@@ -1,4 +1,4 @@
-# Shared by the scripts here, which run the built program, $PROGRAM, in an empty folder.
+# Shared by the shell scripts here, which run the built program, $PROGRAM, in an empty folder.
 mkdir scratch
 export TMPDIR="$PWD/scratch"
 
@@ -15,6 +15,13 @@ expect_exit() {
   code=0
   cat upload | timeout 60 "$PROGRAM" "$@" > out 2> err || code=$?
   [ "$code" = "$expected" ] || die "$*: expected exit code $expected, but got $code: $(cat err)"
+}
+
+# Starts the program in the background on so many zeros, with its process ID in the file `pid`.
+start_on_zeros() {
+  size=$1
+  shift
+  head -c "$size" /dev/zero | sh "$(dirname "$0")/record_pid.sh" "$@" > out &
 }
 
 expect_text() {

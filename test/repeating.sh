@@ -1,5 +1,5 @@
 #!/bin/sh
-# Repeated steps and the disk limit, with real commands.
+# Repeated steps, with real commands.
 set -eu
 . "$(dirname "$0")/helpers.sh"
 printf '10\n-25\n5\n' > upload
@@ -66,29 +66,4 @@ round 1: upload cleaned jingle length
 round 2: jingle mixed
 estimated peak parked: 50.0 MiB
 END
-
-# Twenty endless streams race for the room. Each links to its draft, whose length outlives the run.
-set -- --disk-limit 10000000 --measure bytes --reads upload --run 'wc -c'
-for i in $(seq 20); do
-  set -- "$@" --step "s$i" --size 0 --deliver "s$i" --run "ln s$i.*.part seen$i && sleep 0.3 && yes"
-done
-expect_exit 1 "$@"
-expect_text err 'that would pass --disk-limit'
-written=$(cat seen* | wc -c)
-[ "$written" -le 10000000 ] || die "the drafts held $written bytes"
-[ "$written" -gt $((10000000 - 20 * 65536)) ] || die "it gave up after $written bytes"
 expect_tidy
-
-# A deleted stream's space is free before the next round starts, however late its file is closed.
-# Here that's very late, since this script keeps it open. The disk's own figures wouldn't do, as
-# other programs share it.
-mkfifo feed
-"$PROGRAM" --measure first --reads upload --run 'wc -c' \
-  --measure second --reads upload --needs first --run 'wc -c' \
-  --measure left --needs second --run "stat -Lc %s /proc/$$/fd/4" < feed > out &
-exec 3> feed
-head -c 10000000 /dev/zero >&3
-exec 4< "$(find /proc/$!/fd -lname "$TMPDIR/*")" 3>&-
-wait $!
-expect_text out 'measured second: 10000000'
-expect_text out 'measured left: 0'

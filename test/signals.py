@@ -1,11 +1,12 @@
 #!/usr/bin/env python3
-"""Presses Ctrl-C more than once, with real signals and commands."""
+"""Stops runs with real signals, and presses Ctrl-C more than once."""
 import os
+import re
 import resource
 import signal
 import time
 from pathlib import Path
-from signal import SIGHUP, SIGINT, SIGQUIT, SIGTERM, SIGXCPU
+from signal import SIGHUP, SIGINT, SIGKILL, SIGQUIT, SIGTERM, SIGXCPU
 
 from helpers import new_folder, start
 
@@ -29,6 +30,13 @@ def wait_until(condition):
         time.sleep(0.001)
 
 
+def is_gone(pid):
+    try:
+        return not re.search(r"^State:.[RSD]", Path(f"/proc/{pid}/status").read_text(), re.M)
+    except (FileNotFoundError, ProcessLookupError):
+        return True
+
+
 def stop_slow_step(signals):
     """Returns the exit code, the last line of the message and the files that are left."""
     with new_folder() as folder:
@@ -40,6 +48,23 @@ def stop_slow_step(signals):
                 tool.send_signal(each)
             return tool.wait(30), tool.stderr.readlines()[-1:], sorted(os.listdir(folder))
 
+
+# A signal, while the upload is stalled, ends the commands and all that they started.
+for sent in [SIGTERM, SIGKILL]:
+    steps = ["--measure", "slow", "--reads", "upload", "--run", "sleep 100 & echo $! > sleeper; wait"]
+    steps += ["--step", "a", "--reads", "upload", "--needs", "slow", "--run", "cat", "--deliver", "a"]
+    with new_folder() as folder, start(steps, folder, env={**os.environ, "TMPDIR": "."}) as tool:
+        tool.stdin.write(b"some\n")
+        tool.stdin.flush()
+        sleeper = Path(folder, "sleeper")
+        wait_until(lambda: sleeper.exists() and sleeper.read_text())
+        tool.send_signal(sent)
+        assert tool.wait(30) == -sent, (sent, tool.returncode)
+        wait_until(lambda: is_gone(int(sleeper.read_text())))
+
+        # Only SIGKILL leaves a draft, and nothing leaves a parked stream.
+        left = " ".join(sorted(os.listdir(folder)))
+        assert re.fullmatch(r"a\.\w+\.part sleeper" if sent == SIGKILL else "sleeper", left), (sent, left)
 
 # Whichever signal stops the run, Ctrl-C doesn't cut its cleanup short. It ends by the strongest.
 for signals, strongest in [

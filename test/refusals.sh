@@ -1,10 +1,37 @@
 #!/bin/sh
-# Lines that use a measurement without --needs, with real commands.
+# Jobs that are refused before the upload is read.
 set -eu
 . "$(dirname "$0")/helpers.sh"
+head -c 1000000 /dev/urandom > upload
+
+# After a refusal or a dry run, the whole upload is still in the pipe, and nothing has run.
+expect_unread() {
+  expected=$1
+  shift
+  cat upload | {
+    code=0
+    "$PROGRAM" "$@" > out 2> err || code=$?
+    [ "$code" = "$expected" ] || die "$*: exit code $code: $(cat err)"
+    cmp - upload
+  }
+  [ ! -e ran ]
+  expect_tidy
+}
+
+expect_unread 2 --measure fine --reads upload --run 'touch ran' \
+  --measure a --needs b --run true --measure b --needs a --run true
+expect_text err 'circle: a -> b -> a'
+expect_unread 2 --step a --reads upload --run 'touch ran' --deliver a \
+  --step b --reads upload --run cat --deliver missing/b
+expect_unread 2 --scratch missing --measure a --reads upload --run 'touch ran' \
+  --measure b --reads upload --needs a --run true
+expect_unread 2 --step a --reads upload --deliver a.txt --run '' --run cat
+expect_text err 'a has more than one --run'
+expect_unread 0 --dry-run --step a --reads upload --run 'touch ran' --deliver a
+
+# A line uses a measurement without --needs.
 printf '100\n-250\n50\n' > upload
 echo earlier > episode.txt
-
 expect_exit 2 --measure gain --reads upload --run 'wc -l' \
   --step leveled --reads upload --deliver episode.txt --run "awk -v g=\$gain '{print \$1 * g}'"
 expect_text err 'leveled has $gain in its line, but no --needs gain'

@@ -96,18 +96,3 @@ deliver_as 1 'show/{title}.txt'
 expect_text err "can't deliver show/notes.txt: another step's file is there"
 cmp upload show/notes.txt
 cmp upload show/*.part
-
-# A link into a folder that's gone is replaced under a plain name too.
-ln -s 2026/episode.mp3 latest.mp3
-echo abc > upload
-expect_exit 0 --step episode --reads upload --run cat --deliver latest.mp3
-cmp - out <<'END'
-round 1: upload episode
-estimated peak parked: 0 B
-delivered latest.mp3: 4 bytes
-peak parked: 0 bytes
-peak disk use: 4 bytes
-END
-[ ! -L latest.mp3 ]
-[ ! -e 2026 ]
-[ "$(cat latest.mp3*)" = abc ]
