@@ -38,6 +38,13 @@ expect_exit 1 --step a --reads upload --run 'sleep 100 & cat' --deliver a
 expect_text err 'a left processes running'
 expect_tidy
 
+# Output that's only space is no measurement.
+echo some talk > upload
+expect_exit 1 --measure gain --reads upload --run 'tr -d a-z' \
+  --step episode --reads upload --needs gain --run cat --deliver episode.txt
+expect_text err 'gain printed no measurement'
+[ ! -s out ]
+
 # A step that fails is noticed while its reader is busy, though some of its output is still unread.
 echo talk > upload
 for outro in 'head -c 100K /dev/zero; exit 1' 'timeout --foreground 1 head -c 10M /dev/zero'; do

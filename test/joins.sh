@@ -27,6 +27,18 @@ expect_exit 0 --measure bytes --reads upload --run 'wc -c' \
   --step twice --reads upload --reads upload --needs bytes --run 'cat - /dev/fd/3' --deliver twice
 cat upload upload | cmp - twice
 
+# A measurement reads a step's stream twice, and nothing touches the disk.
+echo talk > upload
+expect_exit 0 --step padded --reads upload --run 'cat && seq 100000' \
+  --measure lines --reads padded --reads padded --run 'cat - /dev/fd/3 | wc -l'
+diff - out << END
+round 1: upload padded lines
+estimated peak parked: 0 B
+measured lines: 200002
+peak parked: 0 bytes
+peak disk use: 0 bytes
+END
+
 # The most streams that a step may read.
 echo hello > upload
 expect_exit 0 --measure lines $(yes -- '--reads upload' | head -n 64) \

@@ -36,6 +36,21 @@ END
 cmp upload '{peak}/master_-1000_250_-1000.txt'
 printf '400\n-1000\n200\n' | cmp - '{peak}/250{}{Peak}.txt'
 
+# The innermost braces count, and the value may be known before the upload is read.
+echo '  42' > number.txt
+echo talk > upload
+expect_exit 0 --measure number --run 'cat number.txt' --step episode --reads upload --needs number \
+  --run 'echo $number && cat' --deliver 'episode{{number}}.txt'
+cmp - out <<'END'
+round 1: number
+round 2: upload episode
+estimated peak parked: 0 B
+measured number: 42
+delivered episode{42}.txt: 8 bytes
+peak parked: 0 bytes
+peak disk use: 8 bytes
+END
+
 # Runs a job that delivers notes, and then the upload as the file $2. Its first line is `title`.
 deliver_as() {
   expect_exit "$1" --step notes --reads upload --run cat --deliver show/notes.txt \
@@ -96,3 +111,12 @@ deliver_as 1 'show/{title}.txt'
 expect_text err "can't deliver show/notes.txt: another step's file is there"
 cmp upload show/notes.txt
 cmp upload show/*.part
+
+# Of the two, the first is delivered, and the second stays as a draft.
+expect_exit 1 --step notes --reads upload --run cat --deliver notes.txt \
+  --measure title --reads upload --run 'sed -n 1p' \
+  --step episode --reads upload --run 'tr a-z A-Z' --deliver '{title}.txt'
+expect_text err .part
+[ ! -s out ]
+expect_exit 0 --measure found --reads upload --run 'cat notes.txt *.part'
+expect_text out 'measured found: notes NOTES'

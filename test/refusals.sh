@@ -21,6 +21,14 @@ expect_unread() {
 expect_unread 2 --measure fine --reads upload --run 'touch ran' \
   --measure a --needs b --run true --measure b --needs a --run true
 expect_text err 'circle: a -> b -> a'
+expect_unread 2 --step leveled --reads upload --needs gain --run cat --deliver episode.txt \
+  --measure gain --reads leveled --run 'wc -c'
+expect_text err circle
+[ ! -s out ]
+expect_unread 2 --step a --reads upload --run cat --deliver episode.txt \
+  --step b --reads upload --run cat --deliver ./episode.txt
+expect_text err 'episode.txt: another step delivers it too'
+[ ! -s out ]
 expect_unread 2 --step a --reads upload --run 'touch ran' --deliver a \
   --step b --reads upload --run cat --deliver missing/b
 expect_unread 2 --scratch missing --measure a --reads upload --run 'touch ran' \

@@ -33,6 +33,23 @@ expect_exit 0 --measure odd --reads upload --run 'echo "\$(touch hacked); x"' \
 expect_text shown '$(touch hacked); x'
 [ ! -e hacked ]
 
+# A decoder is held back for the round of its reader, and the report shows it there.
+printf '10\n-25\n5\n' > upload
+expect_exit 0 --upload-size 50M --measure peak --reads upload --run 'tr -d - | sort -n | tail -n 1' \
+  --step decoded --reads upload --size 600M --run 'sed s/$/0/' \
+  --step leveled --reads decoded --needs peak --deliver episode.txt \
+  --run 'while read sample; do echo $((sample * 100 / peak)); done'
+diff - out << END
+round 1: upload peak
+  parks upload until round 2 ends: about 50.0 MiB
+round 2: decoded leveled
+estimated peak parked: 50.0 MiB
+measured peak: 25
+delivered episode.txt: 14 bytes
+peak parked: 9 bytes
+peak disk use: 23 bytes
+END
+
 # An empty upload is a stream like any other.
 : > upload
 expect_exit 0 --measure bytes --reads upload --run 'wc -c' \
