@@ -24,6 +24,14 @@ start_on_zeros() {
   head -c "$size" /dev/zero | sh "$(dirname "$0")/record_pid.sh" "$@" > out &
 }
 
+# A last step measures `memory` with this command, and the function waits for the run and checks it.
+memory='awk "/VmHWM/ { print \$2 }" /proc/$(cat pid)/status'
+expect_little_memory() {
+  wait $!
+  kilobytes=$(sed -n 's/measured memory: //p' out)
+  [ "$kilobytes" -lt 100000 ] || die "it took $kilobytes kB of memory"
+}
+
 expect_text() {
   grep -qF -- "$2" "$1" || die "expected '$2' in $1, but got: $(cat "$1")"
 }
