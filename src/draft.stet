@@ -21,7 +21,8 @@ type CheckTime = creation | rename
 // By step.
 pub type Drafts = Map<Size, Draft>
 
-// Whether one of a run's drafts may turn out to be bound for where another is.
+// Whether a rename could replace one of the run's own files. Creating the drafts has ruled that out
+// if all of their names were known then.
 pub type Clashes = ruled_out | possible(own_files: List<io.Stat>)
 
 // A rename would have replaced one of the run's own finished files.

@@ -6,7 +6,6 @@ import exec
 import file_changes
 import file_details
 import io
-import sockets
 import system
 import tasks
 import ./arguments

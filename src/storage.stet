@@ -3,7 +3,6 @@
 import codec
 import file_changes
 import io
-import tasks
 import ./draft { Draft, Drafts }
 import ./plan { Plan }
 
