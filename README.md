@@ -190,7 +190,7 @@ It's only tested, on random pipelines, that bash exits with 0 just when all of a
 
 It's proved that only a draft is ever renamed, and that the program has no other way to change or remove an earlier file. A draft goes to its own step's FILE or, if that has a `{NAME}`, to a single name in the folder that was taken from FILE, whatever the measurements are. No run gets as far as delivering if a value for a name breaks the rule on its characters, and no other measurement is held to that rule. Once a rename has been tried, the program removes no file, other than by renaming a draft onto it.
 
-The rest is only tested, with three destinations under disk faults, signals, kills and power cuts. Each destination has its earlier contents or all of the new, and exit code 0 means that all are durable. After a failed rename, each finished file is whole and where the message says, even after a power cut, unless the message says that a sync failed. A run that stops before its renames removes its drafts. However often Ctrl-C is pressed, the run either delivers everything and reports, or removes its drafts and says so.
+The rest is only tested. Under disk faults, signals, kills and power cuts, each of three destinations has its earlier contents or all of the new, and exit code 0 means that all are durable. Under disk faults and signals, a delivery that fails partway names just the files that it replaced, and each finished file is whole and where the message says. It's still there after a power cut, unless the message says that a sync failed. A run that stops before its renames removes its drafts. However often Ctrl-C is pressed, the run either delivers everything and reports, or removes its drafts and says so.
 
 Filling in a name is only tested too. That covers taking the folder and each `{NAME}` from FILE, which characters the rule allows, and giving each `{NAME}` its own value. It's also only tested that a file takes the permissions of the one that it replaces, and never replaces another of the run's files.
 
